@@ -1,0 +1,16 @@
+# Notes
+
+## Open questions
+- **What does stripping leave?** If it removed every segment after the current one, no host would be left to dial, and the rule could only drop messages. So it keeps the next segment and removes those after it, which makes the next host the destination.
+- **What happens at the last segment?** Advancing would put the pointer at the end of the list, so a relay drops the message, with a reason of its own. The last segment names the destination, which reads the message and doesn't forward it.
+- **Where does a mark go?** SPEC.md lists no field for it, so the header has a byte of flags as well.
+- **Should a relay check that the current segment names it?** SPEC.md gives a relay no id of its own, so it doesn't.
+
+## Rules that must always hold
+1. A message whose pointer is at or past the end of its list is dropped. It never starts its route again.
+2. A message with no budget left is dropped, and every hop costs exactly one, so the budget never underflows.
+3. A relay changes only the pointer, the budget and what the current segment's rule touches. My payload arrives as I sent it.
+4. A message goes only to the host that the operator's table gives for its next segment, and at most once.
+5. A message that can be forwarded is, and every message that's dropped comes with the true reason.
+6. Decoding an accepted header and encoding it again gives back the same bytes.
+7. No message can crash the relay.

@@ -1,0 +1,3 @@
+// A relay for messages whose sender chose the whole path.
+
+pub module
