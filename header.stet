@@ -1,0 +1,98 @@
+// The header and its wire format. A message is laid out like this:
+//
+//   1 byte   the version, which is 1
+//   1 byte   the number of segments
+//   1 byte   the pointer, which is the index of the current segment
+//   1 byte   the hop budget
+//   1 byte   flags: 1 if the message is marked
+//   5 bytes  for each segment: a big-endian host id of 4 bytes, and then the rule bits, which are
+//            1 to mark and 2 to strip
+//   the rest the payload
+
+const version = 1
+const fixed_size = 5
+const segment_size = 5
+const max_segments = 255
+
+const marked_flag: u8 = 1
+const mark_bit: u8 = 1
+const strip_bit: u8 = 2
+
+pub type HostId = u32
+
+// One stop on a route, and the rule that the relay at that stop applies.
+pub data Segment {
+  host_id: HostId,
+  marks: Bool = false,   // Marks the message.
+  strips: Bool = false,  // Removes the segments after the next one.
+}
+
+pub type Route = List<Segment> where it.size <= max_segments
+
+pub data Header { segments: Route, budget: u8, pointer: u8 = 0, is_marked: Bool = false }
+
+// Why bytes aren't a message. Unknown bits are refused because a Header has no place for them, so
+// they would be lost when it's encoded again.
+pub type Malformed =
+  | truncated
+  | unknown_version(u8)
+  | unknown_flags(u8)
+  | unknown_rule(segment: Size)
+
+Malformed is Shown {
+  fn text(self) -> Text {
+    match self {
+      :truncated => "the header is cut short"
+      :unknown_version(number) => "the header has the unknown version {number}"
+      :unknown_flags(flags) => "the header has the unknown flags {flags}"
+      :unknown_rule(segment) => "segment {segment} has unknown rule bits"
+    }
+  }
+}
+
+// Splits a message into its header and its payload. It accepts any pointer and any budget, since
+// those only matter to a relay.
+pub fn Header.decode(message: [u8]) -> (Header, [u8]) fails Malformed {
+  // Another version may have another layout, so the version comes before the size.
+  first = message.first() else fail :truncated
+  if first != version { fail :unknown_version(first) }
+
+  [_, count, pointer, budget, flags, ..] = message else fail :truncated
+  if flags > marked_flag { fail :unknown_flags(flags) }
+  end = fixed_size + segment_size * Int(count)
+  if message.size < end { fail :truncated }
+
+  var segments = List<Segment>()
+  segments.reserve(count)
+  for index in 0..Int(count) {
+    at = fixed_size + segment_size * index
+    rule = message[at + 4]
+    if rule > mark_bit | strip_bit { fail :unknown_rule(index) }
+    segments.push(Segment {
+      host_id: message.load_be32(at),
+      marks: rule & mark_bit != 0,
+      strips: rule & strip_bit != 0,
+    })
+  }
+
+  (Header { segments, budget, pointer, is_marked: flags == marked_flag }, message[end..])
+}
+
+// Returns the message that has this header and this payload.
+pub fn Header.encode(self, payload: [u8]) -> List<u8> {
+  var message = List<u8>()
+  message.reserve(fixed_size + segment_size * @segments.size + payload.size)
+  flags = if @is_marked { marked_flag } else { 0 }
+  message.extend([version, u8(@segments.size), @pointer, @budget, flags])
+  for segment in @segments {
+    message.put_be32(segment.host_id)
+    message.push(segment.rule_bits())
+  }
+
+  message.extend(payload)
+  message
+}
+
+fn Segment.rule_bits(self) -> u8 {
+  (if @marks { mark_bit } else { 0 }) | (if @strips { strip_bit } else { 0 })
+}

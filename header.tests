@@ -1,0 +1,56 @@
+const sample: [u8] = [1, 2, 1, 9, 1, 0, 0, 0, 7, 1, 0xa, 0xb, 0xc, 0xd, 2, 'h', 'i']
+
+fn sample_with(at: Int, byte: u8) -> List<u8> {
+  var message = copy sample
+  message[at] = byte
+  message
+}
+
+test "the format, worked by hand" {
+  header = Header {
+    segments: [Segment { host_id: 7, marks: true }, Segment { host_id: 0x0a0b0c0d, strips: true }],
+    budget: 9,
+    pointer: 1,
+    is_marked: true,
+  }
+
+  expect header.encode("hi") == sample
+  (decoded, payload) = Header.decode(sample)
+  expect decoded == header and payload == "hi".bytes
+  expect Header { segments: [], budget: 0 }.encode([]) == [1, 0, 0, 0, 0]
+}
+
+test "a header that's cut short anywhere is refused" {
+  expect Header.decode(sample[..each(0..15)]) fails :truncated
+}
+
+test "an unknown version, flag or rule bit is refused" {
+  expect Header.decode(sample_with(0, 0)) fails :unknown_version(0)
+  expect Header.decode([2]) fails :unknown_version(2)
+  expect Header.decode(sample_with(4, 2)) fails :unknown_flags(2)
+  expect Header.decode(sample_with(9, 4)) fails :unknown_rule(0)
+  expect Header.decode(sample_with(14, 0x81)) fails :unknown_rule(1)
+}
+
+test "decoding undoes encoding" (header: Header, payload: List<u8>) {
+  message = header.encode(payload)
+  (decoded, rest) = Header.decode(message)
+  expect decoded == header and rest == payload
+}
+
+test "a message with any one byte changed is refused, or else encodes to the same bytes" {
+  for at in 0..sample.size {
+    for byte in 0..=255 {
+      message = sample_with(at, u8(byte))
+      (header, payload) = Header.decode(message) catch _ { continue }
+      expect header.encode(payload) == message
+    }
+  }
+}
+
+test "a route has at most 255 segments" {
+  expect Route.of(List.filled(256, Segment { host_id: 1 })) is none
+
+  header = Header { segments: List.filled(255, Segment { host_id: 1 }), budget: 1 }
+  expect Header.decode(header.encode([])).0 == header
+}
