@@ -14,3 +14,9 @@
 5. A message that can be forwarded is, and every message that's dropped comes with the true reason.
 6. Decoding an accepted header and encoding it again gives back the same bytes.
 7. No message can crash the relay.
+
+## Other rules
+- If a message has several faults, the reason is the first of these: a malformed header, a pointer past the end, a spent budget, the end of the route.
+- A message that arrives with a budget of 1 is sent on with 0. Its destination can read it, and another relay drops it.
+- A segment keeps its rule bits after they've been applied, and nothing clears a mark.
+- An unknown rule bit in any segment makes the header malformed, even if that segment isn't the current one.

@@ -1,0 +1,63 @@
+import ./header { Segment }
+
+// A route through the hosts 10, 11, 12 and so on, with no rules.
+fn route_of(size: u8) -> Header {
+  Header { segments: List.filled_by(size, i => Segment { host_id: u32(10 + i) }), budget: 8 }
+}
+
+fn after_hop(arrived: Header) -> Header { Header.decode(Hop.prepare(arrived.encode([])).message).0 }
+
+test "a hop, worked by hand" {
+  hop = Hop.prepare([1, 3, 0, 9, 0, 0, 0, 0, 7, 3, 0, 0, 1, 2, 1, 0, 0, 0, 9, 0, 'h', 'i'])
+  expect hop.host_id == 258
+  expect hop.message == [1, 2, 1, 8, 1, 0, 0, 0, 7, 3, 0, 0, 1, 2, 1, 'h', 'i']
+}
+
+test "with no rule, only the pointer and the budget change" {
+  arrived = Header { ..route_of(3), is_marked: each(false, true) }
+  expect after_hop(arrived) == Header { ..arrived, pointer: 1, budget: 7 }
+}
+
+test "only the current segment's rule is applied" {
+  var arrived = Header { ..route_of(5), pointer: 1 }
+  arrived.segments[each(0, 2, 3, 4)] = Segment { host_id: 1, marks: true, strips: true }
+  expect after_hop(arrived) == Header { ..arrived, pointer: 2, budget: 7 }
+}
+
+test "marking sets the mark, whether or not it was set" {
+  var arrived = Header { ..route_of(3), is_marked: each(false, true) }
+  arrived.segments[0].marks = true
+  expect after_hop(arrived) == Header { ..arrived, pointer: 1, budget: 7, is_marked: true }
+}
+
+test "stripping makes the next segment the last" {
+  var arrived = Header { ..route_of(each(3, 4, 255)), pointer: 1 }
+  arrived.segments[1].strips = true
+  expect after_hop(arrived).segments == arrived.segments[..3]
+}
+
+test "a pointer at or past the end is dropped" {
+  size = each(u8(0), 1, 3, 254, 255)
+  for pointer in Int(size)..=255 {
+    arrived = Header { ..route_of(size), pointer: u8(pointer) }
+    expect Hop.prepare(arrived.encode([])) fails :pointer_past_end
+  }
+}
+
+test "the last segment has no next host" {
+  size = each(u8(1), 2, 255)
+  arrived = Header { ..route_of(size), pointer: size - 1 }
+  expect Hop.prepare(arrived.encode([])) fails :end_of_route
+}
+
+test "the last of the budget pays for one hop, and no more" {
+  spent = after_hop(Header { ..route_of(4), budget: 1 })
+  expect spent.budget == 0
+  expect Hop.prepare(spent.encode([])) fails :budget_spent
+}
+
+test "the header's form is checked first, then the pointer, then the budget" {
+  expect Hop.prepare([1, 0, 0, 0, 2]) fails :malformed(:unknown_flags(2))
+  expect Hop.prepare([1, 0, 0, 0, 0]) fails :pointer_past_end
+  expect Hop.prepare([1, 1, 0, 0, 0, 0, 0, 0, 7, 0]) fails :budget_spent
+}
