@@ -20,3 +20,4 @@
 - A message that arrives with a budget of 1 is sent on with 0. Its destination can read it, and another relay drops it.
 - A segment keeps its rule bits after they've been applied, and nothing clears a mark.
 - An unknown rule bit in any segment makes the header malformed, even if that segment isn't the current one.
+- A send is never tried again, since a message that did arrive would then be doubled.

@@ -1,9 +1,16 @@
 // A relay for messages whose sender chose the whole path.
+//
+//     match forwarder.forward(hosts, message, NextHop.send) {
+//       :forwarded(_) => {}
+//       :dropped(reason) => Log.line("dropped: {reason}")
+//       :unconfirmed(id) => Log.line("host {id} may not have got a message")
+//     }
 
 pub module
 
+import net { Host, Port }
 import ./header
-import ./hop
+import ./hop { Hop }
 
 pub type HostId = header.HostId
 pub type Segment = header.Segment
@@ -11,3 +18,37 @@ pub type Route = header.Route
 pub type Header = header.Header
 pub type Malformed = header.Malformed
 pub type DropReason = hop.DropReason
+
+pub data Endpoint { host: Host, port: Port }
+
+// The operator's table. A message can't make a relay dial anything that isn't in it.
+pub type HostTable = Map<HostId, Endpoint>
+
+// The transport, which the program provides. It also chooses how long to wait.
+pub port NextHop {
+  // Sends one whole message. :failed means that the host didn't get it.
+  send(host: Host, port: Port, message: [u8]) dials host within forever -> sent | failed
+}
+
+pub type Outcome =
+  | forwarded(HostId)
+  | dropped(DropReason)
+  | unconfirmed(HostId)  // The send timed out or broke off, so the host may or may not have it.
+
+// Relays one message to the host that its next segment names. Pass `NextHop.send` as `send`.
+//
+// It's a parameter because a package that calls a `dials` operation by itself can only be added as
+// trusted. This way the right to dial stays with the caller, and the package needs no grants.
+pub fn forward(
+  hosts: HostTable,
+  message: [u8],
+  send: fn(Host, Port, [u8]) -> NextHop.send,
+) -> Outcome {
+  next = Hop.prepare(message) catch reason { return :dropped(reason) }
+  endpoint = hosts.get(next.host_id) else return :dropped(:unknown_host(next.host_id))
+  match send(endpoint.host, endpoint.port, next.message) {
+    :sent => :forwarded(next.host_id)
+    :failed => :dropped(:send_failed(next.host_id))
+    :timed_out | :canceled | :malformed => :unconfirmed(next.host_id)
+  }
+}

@@ -7,6 +7,8 @@ pub type DropReason =
   | pointer_past_end  // The pointer arrived at or past the end of the list.
   | budget_spent
   | end_of_route  // The current segment is the last, so advancing would reach the end of the list.
+  | unknown_host(HostId)  // The table has no entry for the next segment's host.
+  | send_failed(HostId)
 
 DropReason is Shown {
   fn text(self) -> Text {
@@ -15,6 +17,8 @@ DropReason is Shown {
       :pointer_past_end => "the pointer is at or past the end of the segment list"
       :budget_spent => "the hop budget is zero"
       :end_of_route => "no segment follows the current one"
+      :unknown_host(id) => "host {id} isn't in the table"
+      :send_failed(id) => "the message couldn't be sent to host {id}"
     }
   }
 }

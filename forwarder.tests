@@ -1,0 +1,58 @@
+fn lab_hosts() -> HostTable {
+  Map.of_pairs([
+    (HostId(1), Endpoint { host: "one.lab", port: 7001 }),
+    (HostId(2), Endpoint { host: "two.lab", port: 7002 }),
+  ])
+}
+
+fn header_via(ids: [HostId]) -> Header {
+  Header { segments: ids.map(host_id => Segment { host_id }), budget: 8 }
+}
+
+test "the rewritten message is sent to the host that the next segment names" {
+  NextHop.send.answer_next(:sent)
+  arrived = header_via([1, 2, 1])
+  expect forward(lab_hosts(), arrived.encode("hello"), NextHop.send) == :forwarded(2)
+
+  expect NextHop.send.calls.size == 1
+  sent = NextHop.send.calls[0].args
+  expect sent.host == "two.lab" and sent.port == 7002
+  expect sent.message == Header { ..arrived, pointer: 1, budget: 7 }.encode("hello")
+}
+
+test "only the next host has to be in the table" {
+  NextHop.send.answer_next(:sent)
+  expect forward(lab_hosts(), header_via([8, 1, 9]).encode([]), NextHop.send) == :forwarded(1)
+}
+
+test "a message that's dropped isn't sent, and its reason is put in words" {
+  good = header_via([1, 2])
+  (message, words) = each(
+    (List<u8>(), "the header is cut short"),
+    (concat([[9]]), "the header has the unknown version 9"),
+    (concat([[1, 0, 0, 0, 6]]), "the header has the unknown flags 6"),
+    (concat([[1, 1, 0, 0, 0, 0, 0, 0, 1, 4]]), "segment 0 has unknown rule bits"),
+    (
+      Header { ..good, pointer: 2 }.encode([]),
+      "the pointer is at or past the end of the segment list",
+    ),
+    (Header { ..good, budget: 0 }.encode([]), "the hop budget is zero"),
+    (Header { ..good, pointer: 1 }.encode([]), "no segment follows the current one"),
+    (header_via([1, 3]).encode([]), "host 3 isn't in the table"),
+  )
+
+  expect forward(lab_hosts(), message, NextHop.send) is :dropped(reason) and "{reason}" == words
+  expect NextHop.send never called
+}
+
+test "a failed send is a drop, and isn't tried again" {
+  NextHop.send.answer_next(:failed)
+  outcome = forward(lab_hosts(), header_via([1, 2]).encode([]), NextHop.send)
+  expect outcome == :dropped(:send_failed(2)) and NextHop.send.calls.size == 1
+}
+
+test "a send with no clear answer isn't called a drop, and isn't tried again" {
+  NextHop.send.answer_next(each(:timed_out, :canceled, :malformed))
+  outcome = forward(lab_hosts(), header_via([1, 2]).encode([]), NextHop.send)
+  expect outcome == :unconfirmed(2) and NextHop.send.calls.size == 1
+}
