@@ -1,0 +1,51 @@
+// Fake next hops, for testing a host table offline. A test gets them by saying `with forwarder`.
+
+pub data Delivery { to: Endpoint, message: List<u8> }
+
+// Only an endpoint that's listening takes a message, so a wrong entry in a table shows up as a
+// failed send. At first none is listening.
+pub shared type FakeNextHops {
+  listening: List<Endpoint> = [],
+  pub readonly deliveries: List<Delivery> = [],
+}
+
+pub fn FakeNextHops.listen(edit self, host: Host, port: Port) {
+  @listening.push_unique(Endpoint { host, port })
+}
+
+pub fn FakeNextHops.take_down(edit self, host: Host, port: Port) {
+  @listening.retain(endpoint => endpoint != Endpoint { host, port })
+}
+
+pub FakeNextHops is NextHop {
+  fn send(edit self, host: Host, port: Port, message: [u8]) -> NextHop.send {
+    to = Endpoint { host, port }
+    if not @listening.has(to) { return :failed }
+    @deliveries.push(Delivery { to, message })
+    :sent
+  }
+}
+
+with NextHop = FakeNextHops {}
+
+pub data Journey {
+  reached: List<HostId>,  // The hosts that were sent the message, in order.
+  message: List<u8>,  // What the last host got.
+  ending: Outcome,  // What that host would make of it: `:dropped(:end_of_route)` at a destination.
+}
+
+// Follows a message from its current segment, as if every host were a relay with this table.
+pub fn follow(hosts: HostTable, message: [u8]) -> Journey {
+  var reached = List<HostId>(), arrived = copy message
+  loop {
+    var sent = List<u8>()
+    outcome = forward(hosts, arrived, (host, port, bytes) => {
+      sent = copy bytes
+      NextHop.send(host, port, bytes)
+    })
+
+    :forwarded(id) = outcome else return Journey { reached, message: arrived, ending: outcome }
+    reached.push(id)
+    arrived = sent
+  }
+}

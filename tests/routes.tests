@@ -1,0 +1,101 @@
+// Whole routes over the fake next hops, using only what an importer can.
+import forwarder { Endpoint, Header, HostId, HostTable, NextHop, Segment }
+import tasks
+
+with forwarder
+
+fn start_lab() -> HostTable {
+  hosts = Map.of_pairs([
+    (HostId(1), Endpoint { host: "edge.lab", port: 7000 }),
+    (HostId(2), Endpoint { host: "core.lab", port: 7000 }),
+    (HostId(3), Endpoint { host: "core.lab", port: 7001 }),
+  ])
+
+  for _, endpoint in hosts { NextHop.listen(endpoint.host, endpoint.port) }
+  hosts
+}
+
+fn message_via(ids: [HostId], payload: [u8] = []) -> List<u8> {
+  Header { segments: ids.map(host_id => Segment { host_id }), budget: 255 }.encode(payload)
+}
+
+test "a message visits each host of its route, and stops at the last" {
+  hosts = start_lab()
+  journey = forwarder.follow(hosts, message_via([1, 3, 2, 1], "hello"))
+  expect journey.reached == [3, 2, 1] and journey.ending == :dropped(:end_of_route)
+  expect Header.decode(journey.message).1 == "hello".bytes
+  expect NextHop.deliveries.map(delivery => delivery.to) == [hosts[3], hosts[2], hosts[1]]
+}
+
+test "a wrong entry in the table shows up as a failed send" {
+  var hosts = start_lab()
+  hosts[3] = each(Endpoint { host: "croe.lab", port: 7001 }, Endpoint { host: "core.lab", port: 7 })
+  journey = forwarder.follow(hosts, message_via([1, 2, 3]))
+  expect journey.reached == [2] and journey.ending == :dropped(:send_failed(3))
+}
+
+test "a host that's down stops only the routes through it" {
+  hosts = start_lab()
+  NextHop.take_down("core.lab", 7000)
+  expect forwarder.follow(hosts, message_via([1, 2, 3])).ending == :dropped(:send_failed(2))
+  expect forwarder.follow(hosts, message_via([1, 3])).reached == [3]
+}
+
+test "the longest route ends, even though it goes round in circles" {
+  ids = List.filled_by(255, i => HostId(1 + i % 3))
+  payload = List.filled_by(65_536, i => u8(i % 251))
+  journey = forwarder.follow(start_lab(), message_via(ids, payload))
+  expect journey.reached == ids[1..] and journey.ending == :dropped(:end_of_route)
+
+  (header, delivered) = Header.decode(journey.message)
+  expect header.pointer == 254 and header.budget == 1 and delivered == payload
+}
+
+test "tasks that forward at the same time each deliver their own message" {
+  hosts = start_lab()
+  payloads = ["a", "b", "c"]
+
+  _ = tasks.map(payloads, payload => forwarder.follow(hosts, message_via([1, 2, 3], payload)))
+  for payload in payloads {
+    expect NextHop.deliveries.count(delivery => delivery.message.ends_with(payload)) == 2
+  }
+}
+
+// Few values, so that routes revisit hosts. Host 4 isn't in the table.
+type LabHost = u8 where 1 <= it <= 4
+type Small = u8 where it <= 8
+data Stop { host: LabHost, marks: Bool, strips: Bool }
+type Stops = List<Stop> where it.size <= 255
+
+// The model walks the list once, as the sender would imagine it, and never writes a header.
+test "a journey agrees with a plain walk" (stops: Stops, budget: Small, payload: List<u8>) {
+  var reached = List<HostId>(), is_marked = false, size = stops.size
+  while reached.size + 1 < size and reached.size < budget and stops[reached.size + 1].host != 4 {
+    here = stops[reached.size]
+    if here.marks { is_marked = true }
+    if here.strips { size = reached.size + 2 }
+    reached.push(stops[reached.size + 1].host)
+  }
+
+  segments =
+    stops.map(stop => Segment { host_id: stop.host, marks: stop.marks, strips: stop.strips })
+  journey = forwarder.follow(start_lab(), Header { segments, budget }.encode(payload))
+  expect journey.reached == reached
+
+  hops = u8(reached.size)
+  (header, delivered) = Header.decode(journey.message)
+  expect header
+    == Header { segments: segments[..size], budget: budget - hops, pointer: hops, is_marked }
+  expect delivered == payload
+  expect journey.ending == :dropped(
+    if size == 0 {
+      :pointer_past_end
+    } else if hops == budget {
+      :budget_spent
+    } else if hops + 1 == size {
+      :end_of_route
+    } else {
+      :unknown_host(4)
+    }
+  )
+}
