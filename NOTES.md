@@ -16,8 +16,8 @@
 7. No message can crash the relay.
 
 ## Other rules
-- If a message has several faults, the reason is the first of these: a malformed header, a pointer past the end, a spent budget, the end of the route.
-- A message that arrives with a budget of 1 is sent on with 0. Its destination can read it, and another relay drops it.
+- If a message has several faults, the reason is the first of these: a malformed header, a pointer past the end, the end of the route, a spent budget, an unknown host.
+- A message that arrives with a budget of 1 is sent on with 0. Its destination can read it, but it goes no further.
 - A segment keeps its rule bits after they've been applied, and nothing clears a mark.
 - An unknown rule bit in any segment makes the header malformed, even if that segment isn't the current one.
 - A send is never tried again, since a message that did arrive would then be doubled.

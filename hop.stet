@@ -5,8 +5,8 @@ import ./header { Header, HostId, Malformed }
 pub type DropReason =
   | malformed(Malformed)
   | pointer_past_end  // The pointer arrived at or past the end of the list.
-  | budget_spent
   | end_of_route  // The current segment is the last, so advancing would reach the end of the list.
+  | budget_spent
   | unknown_host(HostId)  // The table has no entry for the next segment's host.
   | send_failed(HostId)
 
@@ -15,8 +15,8 @@ DropReason is Shown {
     match self {
       :malformed(problem) => "{problem}"
       :pointer_past_end => "the pointer is at or past the end of the segment list"
-      :budget_spent => "the hop budget is zero"
       :end_of_route => "no segment follows the current one"
+      :budget_spent => "the hop budget is zero"
       :unknown_host(id) => "host {id} isn't in the table"
       :send_failed(id) => "the message couldn't be sent to host {id}"
     }
@@ -35,9 +35,9 @@ pub fn Hop.prepare(message: [u8]) -> Hop fails DropReason {
 
 fn advance(take arrived: Header) -> Header fails DropReason {
   current = arrived.segments.get(arrived.pointer) else fail :pointer_past_end
-  if arrived.budget == 0 { fail :budget_spent }
   next = Int(arrived.pointer) + 1
   if next == arrived.segments.size { fail :end_of_route }
+  if arrived.budget == 0 { fail :budget_spent }
 
   var leaving = arrived
   if current.marks { leaving.is_marked = true }

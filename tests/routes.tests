@@ -27,6 +27,11 @@ test "a message visits each host of its route, and stops at the last" {
   expect NextHop.deliveries.map(delivery => delivery.to) == [hosts[3], hosts[2], hosts[1]]
 }
 
+test "a budget that's just enough reaches the end of the route" {
+  header = Header { segments: [Segment { host_id: 1 }, Segment { host_id: 2 }], budget: 1 }
+  expect forwarder.follow(start_lab(), header.encode([])).ending == :dropped(:end_of_route)
+}
+
 test "a wrong entry in the table shows up as a failed send" {
   var hosts = start_lab()
   hosts[3] = each(Endpoint { host: "croe.lab", port: 7001 }, Endpoint { host: "core.lab", port: 7 })
@@ -90,10 +95,10 @@ test "a journey agrees with a plain walk" (stops: Stops, budget: Small, payload:
   expect journey.ending == :dropped(
     if size == 0 {
       :pointer_past_end
-    } else if hops == budget {
-      :budget_spent
     } else if hops + 1 == size {
       :end_of_route
+    } else if hops == budget {
+      :budget_spent
     } else {
       :unknown_host(4)
     }
