@@ -8,6 +8,9 @@
 
 pub module
 
+// Messages come from the network, so none may be able to crash a relay.
+must not panic
+
 import net { Host, Port }
 import ./header
 import ./hop { Hop }

@@ -53,6 +53,9 @@ Malformed is Shown {
 // Splits a message into its header and its payload. It accepts any pointer and any budget, since
 // those only matter to a relay.
 pub fn Header.decode(message: [u8]) -> (Header, [u8]) fails Malformed {
+  claim succeeds == is_well_formed(message)
+  claim if succeeds { is_encoding(message, result.0, result.1) }
+
   // Another version may have another layout, so the version comes before the size.
   first = message.first() else fail :truncated
   if first != version { fail :unknown_version(first) }
@@ -80,6 +83,8 @@ pub fn Header.decode(message: [u8]) -> (Header, [u8]) fails Malformed {
 
 // Returns the message that has this header and this payload.
 pub fn Header.encode(self, payload: [u8]) -> List<u8> {
+  claim is_encoding(result, self, payload)
+
   var message = List<u8>()
   message.reserve(fixed_size + segment_size * @segments.size + payload.size)
   flags = if @is_marked { marked_flag } else { 0 }
@@ -95,4 +100,31 @@ pub fn Header.encode(self, payload: [u8]) -> List<u8> {
 
 fn Segment.rule_bits(self) -> u8 {
   (if @marks { mark_bit } else { 0 }) | (if @strips { strip_bit } else { 0 })
+}
+
+// The format again, for claims. Its numbers are written out, so that it shares none with the code.
+
+pub spec fn is_well_formed(message: [u8]) -> Bool {
+  message.size >= 5
+    and message[0] == 1
+    and message[4] <= 1
+    and message.size >= 5 + 5 * Int(message[1])
+    and every i in 0..Int(message[1]) { message[9 + 5 * i] <= 3 }
+}
+
+pub spec fn is_encoding(message: [u8], header: Header, payload: [u8]) -> Bool {
+  message.size == 5 + 5 * header.segments.size + payload.size
+    and message[0] == 1
+    and message[1] == header.segments.size
+    and message[2] == header.pointer
+    and message[3] == header.budget
+    and message[4] == (if header.is_marked { 1 } else { 0 })
+    and (every i, segment in header.segments { has_segment(message, i, segment) })
+    and message[5 + 5 * header.segments.size..] == payload
+}
+
+spec fn has_segment(message: [u8], index: Int, segment: Segment) -> Bool {
+  message.be32(5 + 5 * index) == segment.host_id
+    and message.get(9 + 5 * index) is some(rule)
+    and rule == (if segment.marks { 1 } else { 0 }) + (if segment.strips { 2 } else { 0 })
 }
