@@ -1,6 +1,6 @@
 // One hop: what a relay makes of a message, before it sends anything.
 
-import ./header { Header, HostId, Malformed }
+import ./header { Header, HostId, Malformed, is_well_formed }
 
 pub type DropReason =
   | malformed(Malformed)
@@ -28,6 +28,10 @@ pub data Hop { host_id: HostId, message: List<u8> }
 
 // Checks the header, applies the current segment's rule, advances the pointer and spends one hop.
 pub fn Hop.prepare(message: [u8]) -> Hop fails DropReason {
+  claim succeeds == can_advance(message)
+  claim if succeeds { result.host_id == next_host_id(message) }
+  claim if succeeds { is_rewrite(message, result.message) }
+
   (arrived, payload) = Header.decode(message) catch problem { fail :malformed(problem) }
   leaving = advance(arrived)
   Hop { host_id: leaving.segments[leaving.pointer].host_id, message: leaving.encode(payload) }
@@ -45,4 +49,34 @@ fn advance(take arrived: Header) -> Header fails DropReason {
   leaving.pointer = u8(next)
   leaving.budget -= 1
   leaving
+}
+
+// One hop again, for claims, in terms of the bytes that arrive and leave. Byte 1 is the number of
+// segments, 2 is the pointer, 3 is the budget and 4 is the flags.
+
+pub spec fn can_advance(message: [u8]) -> Bool {
+  is_well_formed(message) and Int(message[2]) + 1 < message[1] and message[3] > 0
+}
+
+pub spec fn next_host_id(message: [u8]) -> HostId {
+  require can_advance(message)
+
+  message.load_be32(5 + 5 * (Int(message[2]) + 1))
+}
+
+// This settles every byte that leaves.
+pub spec fn is_rewrite(arrived: [u8], leaving: [u8]) -> Bool {
+  require can_advance(arrived)
+
+  rule = arrived[9 + 5 * Int(arrived[2])]
+  count = if rule is 2 | 3 { Int(arrived[2]) + 2 } else { Int(arrived[1]) }
+  end = 5 + 5 * count
+  leaving.size >= end
+    and leaving[0] == arrived[0]
+    and leaving[1] == count
+    and leaving[2] == Int(arrived[2]) + 1
+    and leaving[3] == Int(arrived[3]) - 1
+    and leaving[4] == (if rule is 1 | 3 { 1 } else { arrived[4] })
+    and leaving[5..end] == arrived[5..end]
+    and leaving[end..] == arrived[5 + 5 * Int(arrived[1])..]
 }

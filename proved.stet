@@ -1,5 +1,7 @@
 // Laws that span several calls. This file has no "pub module" line, so users can't import it.
-import ./header { Header }
+import ./forwarder { HostTable, NextHop, Outcome }
+import ./header { Header, is_well_formed }
+import ./hop { can_advance, is_rewrite, next_host_id }
 
 pub fn reencodes_to_same_bytes(message: [u8]) -> Bool {
   claim result
@@ -14,4 +16,47 @@ pub fn decodes_to_same_header(original: Header, payload: [u8]) -> Bool {
   message = original.encode(payload)
   (decoded, rest) = Header.decode(message) catch _ { return false }
   decoded == original and rest == payload
+}
+
+// `forward` can't make claims about a function that it's passed, so its laws are here, on the call
+// that a relay makes.
+pub fn relay(hosts: HostTable, message: [u8]) -> Outcome {
+  // It sends once if it can, and otherwise not at all.
+  claim NextHop.send.calls.size
+    == if can_advance(message) and hosts.has(next_host_id(message)) { 1 } else { 0 }
+
+  claim before NextHop.send(host, port, leaving) {
+    can_advance(message)
+      and hosts.get(next_host_id(message)) is some(endpoint)
+      and endpoint.host == host
+      and endpoint.port == port
+      and is_rewrite(message, leaving)
+  }
+
+  // Nothing can circle for ever: the pointer only moves on, and the budget only falls.
+  claim before NextHop.send(_, _, leaving) {
+    message[2] < leaving[2] < leaving[1] <= message[1] and leaving[3] < message[3]
+  }
+
+  // A relay never sends what the next one would refuse to read, or more than it was sent.
+  claim before NextHop.send(_, _, leaving) {
+    is_well_formed(leaving) and leaving.size <= message.size
+  }
+
+  // The outcome is true.
+  claim (result is :forwarded(_)) == (NextHop.send returned :sent)
+  claim (result is :dropped(_)) == (NextHop.send never called or NextHop.send returned :failed)
+  claim match result {
+    :forwarded(id) | :unconfirmed(id) => can_advance(message) and id == next_host_id(message)
+    :dropped(:malformed(_)) => not is_well_formed(message)
+    :dropped(:pointer_past_end) => is_well_formed(message) and message[2] >= message[1]
+    :dropped(:end_of_route) => is_well_formed(message) and Int(message[2]) + 1 == message[1]
+    :dropped(:budget_spent) => is_well_formed(message) and message[3] == 0
+    :dropped(:unknown_host(id)) =>
+      can_advance(message) and id == next_host_id(message) and not hosts.has(id)
+    :dropped(:send_failed(id)) =>
+      NextHop.send returned :failed and can_advance(message) and id == next_host_id(message)
+  }
+
+  forwarder.forward(hosts, message, NextHop.send)
 }
