@@ -35,13 +35,18 @@ pub data Journey {
 }
 
 // Follows a message from its current segment, as if every host were a relay with this table.
-pub fn follow(hosts: HostTable, message: [u8]) -> Journey {
+// Pass `NextHop.send` as `send`, as for `forward`.
+pub fn follow(
+  hosts: HostTable,
+  message: [u8],
+  send: fn(Host, Port, [u8]) -> NextHop.send,
+) -> Journey {
   var reached = List<HostId>(), arrived = copy message
   loop {
     var sent = List<u8>()
     outcome = forward(hosts, arrived, (host, port, bytes) => {
       sent = copy bytes
-      NextHop.send(host, port, bytes)
+      send(host, port, bytes)
     })
 
     :forwarded(id) = outcome else return Journey { reached, message: arrived, ending: outcome }

@@ -21,7 +21,7 @@ fn message_via(ids: [HostId], payload: [u8] = []) -> List<u8> {
 
 test "a message visits each host of its route, and stops at the last" {
   hosts = start_lab()
-  journey = forwarder.follow(hosts, message_via([1, 3, 2, 1], "hello"))
+  journey = forwarder.follow(hosts, message_via([1, 3, 2, 1], "hello"), NextHop.send)
   expect journey.reached == [3, 2, 1] and journey.ending == :dropped(:end_of_route)
   expect Header.decode(journey.message).1 == "hello".bytes
   expect NextHop.deliveries.map(delivery => delivery.to) == [hosts[3], hosts[2], hosts[1]]
@@ -29,27 +29,29 @@ test "a message visits each host of its route, and stops at the last" {
 
 test "a budget that's just enough reaches the end of the route" {
   header = Header { segments: [Segment { host_id: 1 }, Segment { host_id: 2 }], budget: 1 }
-  expect forwarder.follow(start_lab(), header.encode([])).ending == :dropped(:end_of_route)
+  expect forwarder.follow(start_lab(), header.encode([]), NextHop.send).ending
+    == :dropped(:end_of_route)
 }
 
 test "a wrong entry in the table shows up as a failed send" {
   var hosts = start_lab()
   hosts[3] = each(Endpoint { host: "croe.lab", port: 7001 }, Endpoint { host: "core.lab", port: 7 })
-  journey = forwarder.follow(hosts, message_via([1, 2, 3]))
+  journey = forwarder.follow(hosts, message_via([1, 2, 3]), NextHop.send)
   expect journey.reached == [2] and journey.ending == :dropped(:send_failed(3))
 }
 
 test "a host that's down stops only the routes through it" {
   hosts = start_lab()
   NextHop.take_down("core.lab", 7000)
-  expect forwarder.follow(hosts, message_via([1, 2, 3])).ending == :dropped(:send_failed(2))
-  expect forwarder.follow(hosts, message_via([1, 3])).reached == [3]
+  expect forwarder.follow(hosts, message_via([1, 2, 3]), NextHop.send).ending
+    == :dropped(:send_failed(2))
+  expect forwarder.follow(hosts, message_via([1, 3]), NextHop.send).reached == [3]
 }
 
 test "the longest route ends, even though it goes round in circles" {
   ids = List.filled_by(255, i => HostId(1 + i % 3))
   payload = List.filled_by(65_536, i => u8(i % 251))
-  journey = forwarder.follow(start_lab(), message_via(ids, payload))
+  journey = forwarder.follow(start_lab(), message_via(ids, payload), NextHop.send)
   expect journey.reached == ids[1..] and journey.ending == :dropped(:end_of_route)
 
   (header, delivered) = Header.decode(journey.message)
@@ -60,7 +62,10 @@ test "tasks that forward at the same time each deliver their own message" {
   hosts = start_lab()
   payloads = ["a", "b", "c"]
 
-  _ = tasks.map(payloads, payload => forwarder.follow(hosts, message_via([1, 2, 3], payload)))
+  _ = tasks.map(
+    payloads,
+    payload => forwarder.follow(hosts, message_via([1, 2, 3], payload), NextHop.send),
+  )
   for payload in payloads {
     expect NextHop.deliveries.count(delivery => delivery.message.ends_with(payload)) == 2
   }
@@ -84,7 +89,7 @@ test "a journey agrees with a plain walk" (stops: Stops, budget: Small, payload:
 
   segments =
     stops.map(stop => Segment { host_id: stop.host, marks: stop.marks, strips: stop.strips })
-  journey = forwarder.follow(start_lab(), Header { segments, budget }.encode(payload))
+  journey = forwarder.follow(start_lab(), Header { segments, budget }.encode(payload), NextHop.send)
   expect journey.reached == reached
 
   hops = u8(reached.size)
