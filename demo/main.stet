@@ -1,0 +1,85 @@
+// Four hosts on this machine pass a message along over UDP. They take turns in one task, where
+// real ones would each call `receive` and `forward` in a loop.
+import forwarder { Endpoint, Header, HostId, HostTable, NextHop, Segment }
+import net
+import tasks
+
+const loopback: Host = "127.0.0.1"
+const max_datagram_size = 65_536
+
+type UdpHops { socket: net.Socket }
+
+UdpHops is NextHop {
+  fn send(self, host: Host, port: net.Port, message: [u8]) -> NextHop.send {
+    match Udp.send(@socket, host, port, message) {
+      :sent => :sent
+      :refused | :closed => :failed
+      :timed_out => :timed_out
+      :canceled => :canceled
+      :malformed => :malformed
+    }
+  }
+}
+
+type Trouble = no_port | not_sent | nothing_arrived
+
+fn receive(socket: net.Socket) -> List<u8> {
+  var message = List<u8>()
+  answer = tasks.limit_waits(5s, () => Udp.receive(socket, edit message, max_datagram_size))
+  if answer is not :ok(_, _) { fail Trouble.nothing_arrived }
+  message
+}
+
+fn endpoint_of(socket: net.Socket) -> Endpoint {
+  number = LocalPort.of_socket(socket) else fail Trouble.no_port
+  Endpoint { host: loopback, port: net.Port.of(number) else fail Trouble.no_port }
+}
+
+fn travel(hosts: HostTable, sockets: [net.Socket], header: Header) {
+  // The sender dials the first segment's host by itself.
+  var here = header.segments[0].host_id
+  if NextHop.send(hosts[here].host, hosts[here].port, header.encode("hello")) is not :sent {
+    fail Trouble.not_sent
+  }
+
+  loop {
+    message = receive(sockets[here])
+    match forwarder.forward(hosts, message, NextHop.send) {
+      :forwarded(next) => {
+        Console.print("  host {here} forwards it to host {next}")
+        here = next
+      }
+      :dropped(:end_of_route) => {
+        (arrived, payload) = Header.decode(message)
+        mark = if arrived.is_marked { "marked" } else { "unmarked" }
+        return Console.print("  host {here} reads \"{payload.utf8_lossy()}\", {mark}")
+      }
+      :dropped(reason) => return Console.print("  host {here} drops it: {reason}")
+      :unconfirmed(next) => return Console.print("  host {next} may not have got it")
+    }
+  }
+}
+
+fn main() {
+  var hosts = HostTable(), sockets = List<net.Socket>()
+  for id in 0..4 {
+    sockets.push(net.listen_udp(loopback, 0))
+    hosts[HostId(id)] = endpoint_of(sockets[id])
+  }
+
+  plain = Header { segments: [0, 2, 1, 3].map(id => Segment { host_id: HostId(id) }), budget: 8 }
+  var with_rules = copy plain
+  with_rules.segments[0].marks = true
+  with_rules.segments[1].strips = true
+
+  with NextHop = UdpHops { socket: net.listen_udp(loopback, 0) } {
+    Console.print("A route through hosts 0, 2, 1 and 3:")
+    travel(hosts, sockets, plain)
+    Console.print("The same, but host 0 marks and host 2 strips:")
+    travel(hosts, sockets, with_rules)
+    Console.print("With a budget of one hop:")
+    travel(hosts, sockets, Header { ..plain, budget: 1 })
+    Console.print("With a pointer past the list:")
+    travel(hosts, sockets, Header { ..plain, pointer: 4 })
+  }
+}

@@ -1,0 +1,25 @@
+#!/bin/sh
+# Builds the demo, and runs it over real UDP sockets on the loopback address.
+set -e
+
+folder=$(mktemp -d)
+trap 'rm -r "$folder"' EXIT
+
+stet build demo/main.stet -o "$folder/demo"
+"$folder/demo" > "$folder/output"
+diff - "$folder/output" <<'END'
+A route through hosts 0, 2, 1 and 3:
+  host 0 forwards it to host 2
+  host 2 forwards it to host 1
+  host 1 forwards it to host 3
+  host 3 reads "hello", unmarked
+The same, but host 0 marks and host 2 strips:
+  host 0 forwards it to host 2
+  host 2 forwards it to host 1
+  host 1 reads "hello", marked
+With a budget of one hop:
+  host 0 forwards it to host 2
+  host 2 drops it: the hop budget is zero
+With a pointer past the list:
+  host 0 drops it: the pointer is at or past the end of the segment list
+END
