@@ -1,2 +1,93 @@
 # forwarder
-A Stet package that relays messages whose sender chose the whole path. SPEC.md describes it.
+A Stet package that relays messages whose sender chose the whole path. For each message, it checks the header, applies the current segment's rule, advances the pointer, spends one hop of the budget, and dials the host that the next segment names. If it can't, it says why.
+
+Add it with `stet add DIR lab/forwarder`, where DIR is this folder. It needs no grants.
+
+## Relaying
+You supply the table of hosts, and the transport, as a provider of the port `NextHop`. This one only prints. demo/main.stet has one for UDP, and `stet build demo/main.stet -o tmp/demo` builds it.
+
+```stet
+import lab/forwarder { Endpoint, Header, HostTable, NextHop, Segment }
+import net
+
+fn lab_hosts() -> HostTable {
+  var hosts = HostTable()
+  hosts[2] = Endpoint { host: "core.lab", port: 7000 }
+  hosts[3] = Endpoint { host: "edge.lab", port: 7000 }
+  hosts
+}
+
+// The first segment is the relay that the sender dials, and the last is the destination.
+fn greeting() -> List<u8> {
+  Header {
+    segments: [Segment { host_id: 1, marks: true }, Segment { host_id: 2 }, Segment { host_id: 3 }],
+    budget: 8,
+  }.encode("hello")
+}
+
+type PrintedHops {}
+
+PrintedHops is NextHop {
+  fn send(self, host: Host, _port: net.Port, message: [u8]) -> NextHop.send {
+    Console.print("{message.size} bytes for {host}")
+    :sent
+  }
+}
+
+fn main() {
+  with NextHop = PrintedHops {} {
+    match forwarder.forward(lab_hosts(), greeting(), NextHop.send) {
+      :forwarded(id) => Console.print("forwarded to host {id}")
+      :dropped(reason) => Console.print("dropped: {reason}")
+      :unconfirmed(id) => Console.print("host {id} may not have got it")
+    }
+  }
+}
+```
+
+Passing `NextHop.send` is what lets the package dial, and it waits for as long as your provider does. A send that times out, is canceled or breaks is `:unconfirmed`, since the host may have the message.
+
+| A message is dropped as | When |
+|-|-|
+| `:malformed(why)` | Its header is cut short, or has an unknown version, flag or rule bit. |
+| `:pointer_past_end` | Its pointer is at or past the end of the list. |
+| `:end_of_route` | Its current segment is the last. A destination reads it with `(header, payload) = Header.decode(message)`. |
+| `:budget_spent` | Its budget is zero. |
+| `:unknown_host(id)` | The next segment's host isn't in the table. |
+| `:send_failed(id)` | The provider answered `:failed`. |
+
+Headers aren't authenticated, so whoever can reach a relay can send to any host in its table.
+
+## Testing a table offline
+`with forwarder` gives a test fake next hops. They take messages only where you `listen`, until you `take_down`, and keep them in `NextHop.deliveries`. `follow` runs a message along its whole route, as if every relay had the same table.
+
+```stet
+test "the table reaches the edge" with forwarder {
+  NextHop.listen("core.lab", 7000)
+  NextHop.listen("edge.lab", 7000)
+  journey = forwarder.follow(lab_hosts(), greeting(), NextHop.send)
+  expect journey.reached == [2, 3] and journey.ending == :dropped(:end_of_route)
+}
+```
+
+## The format
+| Bytes | Field |
+|-|-|
+| 1 | The version, which is 1 |
+| 1 | The number of segments. So a route has at most 255, and `Route.of(list)` is none for a longer one. |
+| 1 | The pointer: the index of the current segment, from 0 |
+| 1 | The hop budget |
+| 1 | Flags: 1 if the message is marked |
+| 5 for each segment | A big-endian host id of 4 bytes, and the rule bits: 1 marks the message, and 2 strips the segments after the next one |
+| The rest | The payload |
+
+## What's proved
+These hold for every message and every table (proved.stet).
+- A message is sent exactly once if its header is well formed, it has a next segment, its budget isn't zero and the next host is in the table. Otherwise nothing is sent. So a pointer at or past the end always drops it.
+- It's sent to the host and port that the table gives for the next segment.
+- What's sent is what arrived, with the pointer one higher, the budget one lower, and the current segment's mark and strip applied. The payload and all other bytes are unchanged, and the header is still well formed.
+- The outcome agrees with what the provider answered, and the reason for a drop is true of the message.
+- Decoding accepts exactly the well-formed headers, and encoding one again gives back the same bytes. Decoding also undoes encoding.
+- No message makes the package panic, short of running out of memory. That doesn't cover your provider.
+
+Only tested: which reason is given when several are true, the `why` of a malformed header, the reasons' wording, journeys of several hops, the fakes and the demo.
