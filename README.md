@@ -82,7 +82,7 @@ test "the table reaches the edge" with forwarder {
 | The rest | The payload |
 
 ## What's proved
-These hold for every message and every table (proved.stet).
+These hold for each call of `forward` with `NextHop.send`, whatever the message and the table (proved.stet). They assume that your provider makes no calls of `NextHop.send` itself.
 - A message is sent exactly once if its header is well formed, it has a next segment, its budget isn't zero and the next host is in the table. Otherwise nothing is sent. So a pointer at or past the end always drops it.
 - It's sent to the host and port that the table gives for the next segment.
 - What's sent is what arrived, with the pointer one higher, the budget one lower, and the current segment's mark and strip applied. The payload and all other bytes are unchanged, and the header is still well formed.
