@@ -17,6 +17,7 @@
 
 ## Other rules
 - If a message has several faults, the reason is the first of these: a malformed header, a pointer past the end, the end of the route, a spent budget, an unknown host.
+- If a header is malformed in several ways, the reason is the first of these: an unknown version, fewer than 5 bytes, unknown flags, a segment list that's cut short, the earliest segment with an unknown rule bit.
 - A message that arrives with a budget of 1 is sent on with 0. Its destination can read it, but it goes no further.
 - A segment keeps its rule bits after they've been applied, and nothing clears a mark.
 - An unknown rule bit in any segment makes the header malformed, even if that segment isn't the current one.

@@ -55,6 +55,7 @@ Malformed is Shown {
 pub fn Header.decode(message: [u8]) -> (Header, [u8]) fails Malformed {
   claim succeeds == is_well_formed(message)
   claim if succeeds { is_encoding(message, result.0, result.1) }
+  claim if fails problem { is_first_problem(message, problem) }
 
   // Another version may have another layout, so the version comes before the size.
   first = message.first() else fail :truncated
@@ -110,6 +111,25 @@ pub spec fn is_well_formed(message: [u8]) -> Bool {
     and message[4] <= 1
     and message.size >= 5 + 5 * Int(message[1])
     and every i in 0..Int(message[1]) { message[9 + 5 * i] <= 3 }
+}
+
+// Each message that isn't well formed has just one problem for which this is true.
+pub spec fn is_first_problem(message: [u8], problem: Malformed) -> Bool {
+  if message.size == 0 { return problem is :truncated }
+  if message[0] != 1 {
+    return problem is :unknown_version(number) and number == message[0]
+  }
+
+  if message.size < 5 { return problem is :truncated }
+  if message[4] > 1 {
+    return problem is :unknown_flags(flags) and flags == message[4]
+  }
+
+  if message.size < 5 + 5 * Int(message[1]) { return problem is :truncated }
+  problem is :unknown_rule(segment)
+    and segment < message[1]
+    and message[9 + 5 * segment] > 3
+    and every i in 0..segment { message[9 + 5 * i] <= 3 }
 }
 
 pub spec fn is_encoding(message: [u8], header: Header, payload: [u8]) -> Bool {

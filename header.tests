@@ -32,6 +32,28 @@ test "an unknown version, flag or rule bit is refused" {
   expect Header.decode(sample_with(14, 0x81)) fails :unknown_rule(1)
 }
 
+test "an unknown version or flag is reported as the whole byte" {
+  for byte in 2..=255 {
+    expect Header.decode(sample_with(0, u8(byte))) fails :unknown_version(number) and number == byte
+    expect Header.decode(sample_with(4, u8(byte))) fails :unknown_flags(flags) and flags == byte
+  }
+}
+
+test "the first segment with an unknown rule is the one that's reported" {
+  var message = Header { segments: List.filled(255, Segment { host_id: 1 }), budget: 1 }.encode([])
+  for index in reverse 0..255 {
+    message[9 + 5 * index] = 4
+    expect Header.decode(message) fails :unknown_rule(segment) and segment == index
+  }
+}
+
+test "the version is checked first, then the flags, then the list's size, then the rules" {
+  expect Header.decode([7, 2, 0, 0, 6, 0, 0, 0, 1, 4]) fails :unknown_version(7)
+  expect Header.decode([1, 2, 0, 0, 6, 0, 0, 0, 1, 4]) fails :unknown_flags(6)
+  expect Header.decode([1, 2, 0, 0, 0, 0, 0, 0, 1, 4]) fails :truncated
+  expect Header.decode([1, 1, 0, 0, 0, 0, 0, 0, 1, 4]) fails :unknown_rule(0)
+}
+
 test "decoding undoes encoding" (header: Header, payload: List<u8>) {
   message = header.encode(payload)
   (decoded, rest) = Header.decode(message)
