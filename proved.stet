@@ -1,6 +1,6 @@
 // Laws that span several calls. This file has no "pub module" line, so users can't import it.
 import ./forwarder { HostTable, NextHop, Outcome }
-import ./header { Header, is_well_formed }
+import ./header { Header, is_first_problem, is_well_formed }
 import ./hop { can_advance, is_rewrite, next_host_id }
 
 pub fn reencodes_to_same_bytes(message: [u8]) -> Bool {
@@ -43,15 +43,17 @@ pub fn relay(hosts: HostTable, message: [u8]) -> Outcome {
     is_well_formed(leaving) and leaving.size <= message.size
   }
 
-  // The outcome is true.
+  // The outcome is true. No two reasons fit the same call, so this also settles which comes first.
   claim (result is :forwarded(_)) == (NextHop.send returned :sent)
   claim (result is :dropped(_)) == (NextHop.send never called or NextHop.send returned :failed)
   claim match result {
     :forwarded(id) | :unconfirmed(id) => can_advance(message) and id == next_host_id(message)
-    :dropped(:malformed(_)) => not is_well_formed(message)
+    :dropped(:malformed(problem)) =>
+      not is_well_formed(message) and is_first_problem(message, problem)
     :dropped(:pointer_past_end) => is_well_formed(message) and message[2] >= message[1]
     :dropped(:end_of_route) => is_well_formed(message) and Int(message[2]) + 1 == message[1]
-    :dropped(:budget_spent) => is_well_formed(message) and message[3] == 0
+    :dropped(:budget_spent) =>
+      is_well_formed(message) and Int(message[2]) + 1 < message[1] and message[3] == 0
     :dropped(:unknown_host(id)) =>
       can_advance(message) and id == next_host_id(message) and not hosts.has(id)
     :dropped(:send_failed(id)) =>
