@@ -18,6 +18,13 @@ pub fn decodes_to_same_header(original: Header, payload: [u8]) -> Bool {
   decoded == original and rest == payload
 }
 
+// No message can hang a relay. A claim of this kind can't cover a wait, so the send is left out.
+pub fn relay_without_sending(hosts: HostTable, message: [u8], answer: NextHop.send) -> Outcome {
+  claim terminates
+
+  forwarder.forward(hosts, message, (_, _, _) => answer)
+}
+
 // `forward` can't make claims about a function that it's passed, so its laws are here, on the call
 // that a relay makes.
 pub fn relay(hosts: HostTable, message: [u8]) -> Outcome {
