@@ -30,7 +30,9 @@ test "a message that's dropped isn't sent, and its reason is put in words" {
   (message, words) = each(
     (List<u8>(), "the header is cut short"),
     (concat([[9]]), "the header has the unknown version 9"),
+    (concat([[255]]), "the header has the unknown version 255"),
     (concat([[1, 0, 0, 0, 6]]), "the header has the unknown flags 6"),
+    (concat([[1, 0, 0, 0, 255]]), "the header has the unknown flags 255"),
     (concat([[1, 1, 0, 0, 0, 0, 0, 0, 1, 4]]), "segment 0 has unknown rule bits"),
     (
       Header { ..good, pointer: 2 }.encode([]),
@@ -39,6 +41,7 @@ test "a message that's dropped isn't sent, and its reason is put in words" {
     (Header { ..good, budget: 0 }.encode([]), "the hop budget is zero"),
     (Header { ..good, pointer: 1 }.encode([]), "no segment follows the current one"),
     (header_via([1, 3]).encode([]), "host 3 isn't in the table"),
+    (header_via([1, 0xffff_ffff]).encode([]), "host 4294967295 isn't in the table"),
   )
 
   expect forward(lab_hosts(), message, NextHop.send) is :dropped(reason) and "{reason}" == words
@@ -49,6 +52,7 @@ test "a failed send is a drop, and isn't tried again" {
   NextHop.send.answer_next(:failed)
   outcome = forward(lab_hosts(), header_via([1, 2]).encode([]), NextHop.send)
   expect outcome == :dropped(:send_failed(2)) and NextHop.send.calls.size == 1
+  expect outcome is :dropped(reason) and "{reason}" == "the message couldn't be sent to host 2"
 }
 
 test "a send with no clear answer isn't called a drop, and isn't tried again" {

@@ -61,3 +61,22 @@ test "the header's form is checked first, then the pointer, then the budget" {
   expect Hop.prepare([1, 0, 0, 0, 0]) fails :pointer_past_end
   expect Hop.prepare([1, 1, 0, 0, 0, 0, 0, 0, 7, 0]) fails :end_of_route
 }
+
+// It has no `else`, so a new reason doesn't compile until its words are here.
+fn expected_words(reason: DropReason) -> Text {
+  match reason {
+    :malformed(:truncated) => "the header is cut short"
+    :malformed(:unknown_version(number)) => "the header has the unknown version {number}"
+    :malformed(:unknown_flags(flags)) => "the header has the unknown flags {flags}"
+    :malformed(:unknown_rule(segment)) => "segment {segment} has unknown rule bits"
+    :pointer_past_end => "the pointer is at or past the end of the segment list"
+    :end_of_route => "no segment follows the current one"
+    :budget_spent => "the hop budget is zero"
+    :unknown_host(id) => "host {id} isn't in the table"
+    :send_failed(id) => "the message couldn't be sent to host {id}"
+  }
+}
+
+test "every reason has its own words, which give its number in full" (reason: DropReason) {
+  expect "{reason}" == expected_words(reason)
+}
