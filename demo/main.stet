@@ -11,6 +11,17 @@ type UdpHops { socket: net.Socket }
 
 UdpHops is NextHop {
   fn send(self, host: Host, port: net.Port, message: [u8]) -> NextHop.send {
+    // It sends one datagram, which is the whole message, to the host that it was given.
+    claim Udp.send.calls.size == 1
+    claim before Udp.send(_, to, to_port, bytes) {
+      to == host and to_port == port and bytes == message
+    }
+
+    // It says :sent only if the datagram left, and :failed only if it can't have.
+    claim (result is :sent) == (Udp.send returned :sent)
+    claim (result is :failed) == (Udp.send returned :refused or Udp.send returned :closed)
+    claim never uses Udp except [Udp.send]
+
     match Udp.send(@socket, host, port, message) {
       :sent => :sent
       :refused | :closed => :failed

@@ -1,0 +1,43 @@
+import fake_net
+import forwarder { Outcome }
+
+with fake_net
+
+// A table whose only host, 2, is at this socket.
+fn table_to(socket: net.Socket) -> HostTable { Map.of_pairs([(HostId(2), endpoint_of(socket))]) }
+
+const two_stops = Header { segments: [Segment { host_id: 1 }, Segment { host_id: 2 }], budget: 1 }
+
+test "each answer of the socket becomes the outcome that's true of it" {
+  hosts = table_to(net.listen_udp(loopback, 0))
+  (answer, outcome) = each(
+    (Udp.send.sent, Outcome.forwarded(2)),
+    (:refused, :dropped(:send_failed(2))),
+    (:closed, :dropped(:send_failed(2))),
+    (:timed_out, :unconfirmed(2)),
+    (:canceled, :unconfirmed(2)),
+    (:malformed, :unconfirmed(2)),
+  )
+
+  Udp.send.answer_next(answer)
+  with NextHop = UdpHops { socket: net.listen_udp(loopback, 0) } {
+    expect forwarder.forward(hosts, two_stops.encode("hello"), NextHop.send) == outcome
+  }
+
+  expect Udp.send.calls.size == 1
+}
+
+test "the largest datagram arrives whole, and one byte more is dropped" {
+  destination = net.listen_udp(loopback, 0)
+  hosts = table_to(destination)
+  payload = List.filled_by(65_507 - two_stops.encode([]).size, i => u8(i % 251))
+
+  with NextHop = UdpHops { socket: net.listen_udp(loopback, 0) } {
+    expect forwarder.forward(hosts, two_stops.encode(payload), NextHop.send) == :forwarded(2)
+    expect forwarder.forward(hosts, two_stops.encode(payload + [0]), NextHop.send)
+      == :dropped(:send_failed(2))
+  }
+
+  expect receive(destination) == Header { ..two_stops, pointer: 1, budget: 0 }.encode(payload)
+  expect receive(destination) fails :nothing_arrived
+}
