@@ -1,5 +1,5 @@
 // Whole routes over the fake next hops, using only what an importer can.
-import forwarder { Endpoint, Header, HostId, HostTable, NextHop, Segment }
+import forwarder { Endpoint, Header, HostId, HostTable, Journey, NextHop, Outcome, Segment }
 import tasks
 
 with forwarder
@@ -48,6 +48,28 @@ test "a host that's down stops only the routes through it" {
   expect forwarder.follow(hosts, message_via([1, 3]), NextHop.send).reached == [3]
 }
 
+test "a journey that stops at a send keeps the message that the last host got" {
+  hosts = start_lab()
+  (answer, ending) = each(
+    (NextHop.send.failed, Outcome.dropped(:send_failed(3))),
+    (:timed_out, :unconfirmed(3)),
+    (:canceled, :unconfirmed(3)),
+    (:malformed, :unconfirmed(3)),
+  )
+
+  NextHop.send.answer_next(:sent)
+  NextHop.send.answer_next(answer)
+  journey = forwarder.follow(hosts, message_via([1, 2, 3, 1], "hello"), NextHop.send)
+  expect NextHop.send.calls.size == 2
+  expect journey == Journey { reached: [2], message: NextHop.send.calls[0].args.message, ending }
+}
+
+test "a malformed message goes nowhere" {
+  expect forwarder.follow(start_lab(), [1, 2, 0], NextHop.send)
+    == Journey { reached: [], message: [1, 2, 0], ending: :dropped(:malformed(:truncated)) }
+  expect NextHop.send never called
+}
+
 test "the longest route ends, even though it goes round in circles" {
   ids = List.filled_by(255, i => HostId(1 + i % 3))
   payload = List.filled_by(65_536, i => u8(i % 251))
@@ -68,6 +90,32 @@ test "tasks that forward at the same time each deliver their own message" {
   )
   for payload in payloads {
     expect NextHop.deliveries.count(delivery => delivery.message.ends_with(payload)) == 2
+  }
+}
+
+test "whatever is lost or late, nothing arrives twice and every outcome is true" {
+  hosts = start_lab()
+  payloads = ["a", "b", "c"]
+  journeys = simulate(
+    () => tasks.map(
+      payloads,
+      payload => tasks.limit_waits(
+        5s,
+        () => forwarder.follow(hosts, message_via([1, 2, 3], payload), NextHop.send),
+      ),
+    )
+  )
+
+  for i, journey in journeys {
+    arrivals = NextHop.deliveries.filter(delivery => delivery.message.ends_with(payloads[i]))
+    places = arrivals.map(delivery => delivery.to)
+    confirmed = journey.reached.map(id => hosts[id])
+    if journey.ending is :unconfirmed(id) {
+      expect places == confirmed or places == confirmed + [hosts[id]]
+    } else {
+      expect journey.ending == :dropped(:end_of_route)
+      expect journey.reached == [2, 3] and places == confirmed
+    }
   }
 }
 
