@@ -1,0 +1,26 @@
+#!/bin/sh
+# Adds the package to a new program, with no grants, and runs README.md's examples there.
+set -e
+
+package=$PWD
+folder=$(mktemp -d)
+trap 'rm -r "$folder"' EXIT
+
+# Prints README.md's nth block of Stet.
+example() {
+  awk -v n="$1" '/^```/ { inside = /^```stet/ && ++seen == n; next } inside' "$package/README.md"
+}
+
+stet new "$folder/app" tool empty
+cd "$folder/app"
+stet add "$package" lab/forwarder
+example 1 > src/main.stet
+example 2 > src/main.tests
+grep -q '^test ' src/main.tests
+
+stet test
+stet run > "$folder/output"
+diff - "$folder/output" <<'END'
+25 bytes for core.lab
+forwarded to host 2
+END
