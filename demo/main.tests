@@ -41,3 +41,22 @@ test "the largest datagram arrives whole, and one byte more is dropped" {
   expect receive(destination) == Header { ..two_stops, pointer: 1, budget: 0 }.encode(payload)
   expect receive(destination) fails :nothing_arrived
 }
+
+test "a send that breaks off isn't shown as one that got through" {
+  sockets = [net.listen_udp(loopback, 0), net.listen_udp(loopback, 0)]
+  hosts = Map.of_pairs([(HostId(0), endpoint_of(sockets[0])), (HostId(1), endpoint_of(sockets[1]))])
+  header = Header { segments: [Segment { host_id: 0 }, Segment { host_id: 1 }], budget: 1 }
+
+  with NextHop = UdpHops { socket: net.listen_udp(loopback, 0) } {
+    Udp.send.answer_next(:timed_out)
+    expect travel(hosts, sockets, header) fails :not_sent
+
+    // The first host finds this waiting, and its own send is the one that times out.
+    expect NextHop.send(hosts[0].host, hosts[0].port, header.encode("hello")) == :sent
+    Udp.send.answer_next(:sent)
+    Udp.send.answer_next(:timed_out)
+    travel(hosts, sockets, header)
+  }
+
+  expect Console.print.calls.map(call => call.args.t) == ["  host 1 may not have got it"]
+}
