@@ -1,0 +1,32 @@
+#!/bin/sh
+# Forwarding counts as dialing, so a caller's `uses` list has to name the operation. Naming only the
+# port would be enough if `NextHop.send` lost its verb.
+set -e
+
+package=$PWD
+folder=$(mktemp -d)
+trap 'rm -r "$folder"' EXIT
+
+check_caller_that_uses() {
+  cat > src/main.stet <<END
+import lab/forwarder { HostTable, NextHop, Outcome }
+
+pub fn relay(hosts: HostTable, message: [u8]) -> Outcome uses $1 {
+  forwarder.forward(hosts, message, NextHop.send)
+}
+
+fn main() {}
+END
+  stet check
+}
+
+stet new "$folder/app" tool empty
+cd "$folder/app"
+stet add "$package" lab/forwarder
+
+check_caller_that_uses NextHop.send
+if check_caller_that_uses NextHop > "$folder/output" 2>&1; then
+  echo "A caller could dial without saying so." >&2
+  exit 1
+fi
+grep 'missing-uses: `relay` accesses `forwarder.NextHop.send`' "$folder/output"
