@@ -86,8 +86,19 @@ These hold for each call of `forward` with `NextHop.send`, whatever the message 
 - A message is sent exactly once if its header is well formed, it has a next segment, its budget isn't zero and the next host is in the table. Otherwise nothing is sent. So a pointer at or past the end always drops it.
 - It's sent to the host and port that the table gives for the next segment.
 - What's sent is what arrived, with the pointer one higher, the budget one lower, and the current segment's mark and strip applied. The payload and all other bytes are unchanged, and the header is still well formed.
-- The outcome agrees with what the provider answered, and the reason for a drop is true of the message.
-- Decoding accepts exactly the well-formed headers, and encoding one again gives back the same bytes. Decoding also undoes encoding.
-- No message makes the package panic, short of running out of memory. That doesn't cover your provider.
+- The outcome agrees with what the provider answered, and the reason for a drop is true of the message. So is the `why` of a malformed header, with the version, flags or segment that it names. If several reasons are true, it's the first in the order that NOTES.md gives.
+- Decoding accepts exactly the well-formed headers, and encoding one again gives back the same bytes. Decoding also undoes encoding, and it refuses a header with the same `why` as a relay does.
+- No message makes a relay panic, short of running out of memory, or loop forever. That doesn't cover your provider, which may do either.
 
-Only tested: which reason is given when several are true, the `why` of a malformed header, the reasons' wording, journeys of several hops, the fakes and the demo.
+Those proofs stop at your provider, and take its answer on trust. The demo's UDP provider has its own (demo/main.stet), which stop at the socket:
+- It gives the socket the whole message, once, for the host and port that it was given.
+- It answers `:sent` exactly when the socket took the message, and `:failed` exactly when the socket refused it or was closed. UDP can still lose or double a datagram, so `:forwarded` doesn't mean that it arrived.
+
+Checked at run time: a `Header` that you build with more than 255 segments panics in your code. Use `Route.of` on a list that may be longer.
+
+Only tested:
+- The wording of each reason.
+- Journeys of several hops, including ones that run at the same time while sends are lost or late.
+- The fake next hops and `follow`.
+- The rest of the demo. Its refused and broken sends are tried on a simulated network, and only those that succeed on real sockets.
+- That the package needs no grants, that a caller's `uses` list has to name `NextHop.send`, and that the examples on this page run.
