@@ -24,3 +24,11 @@ diff - "$folder/output" <<'END'
 25 bytes for core.lab
 forwarded to host 2
 END
+
+# Importers copy the example's test, so it has to notice when a table's two hosts are swapped.
+example 1 | sed '/hosts\[2\] =/s/core/edge/; /hosts\[3\] =/s/edge/core/' > src/main.stet
+if stet test > "$folder/output" 2>&1; then
+  echo "The example's test passes a table whose hosts are swapped." >&2
+  exit 1
+fi
+grep -q '^src/main.tests:[0-9]*: failed' "$folder/output"
