@@ -25,10 +25,18 @@ diff - "$folder/output" <<'END'
 forwarded to host 2
 END
 
-# Importers copy the example's test, so it has to notice when a table's two hosts are swapped.
-example 1 | sed '/hosts\[2\] =/s/core/edge/; /hosts\[3\] =/s/edge/core/' > src/main.stet
-if stet test > "$folder/output" 2>&1; then
-  echo "The example's test passes a table whose hosts are swapped." >&2
-  exit 1
-fi
-grep -q '^src/main.tests:[0-9]*: failed' "$folder/output"
+# Importers copy the example's test, so it has to pass the right table and no other. Here each entry
+# points at either host, or at a port where nothing listens.
+places='core.lab:7000 edge.lab:7000 edge.lab:7001'
+for two in $places; do
+  for three in $places; do
+    example 1 | sed "/hosts\[2\] =/s/{.*}/{ host: \"${two%:*}\", port: ${two#*:} }/
+      /hosts\[3\] =/s/{.*}/{ host: \"${three%:*}\", port: ${three#*:} }/" > src/main.stet
+    if stet test > "$folder/output" 2>&1; then
+      echo "$two $three"
+    else
+      grep -q '^src/main.tests:[0-9]*: failed' "$folder/output"
+    fi
+  done
+done > "$folder/passed"
+echo 'core.lab:7000 edge.lab:7000' | diff - "$folder/passed"
