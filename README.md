@@ -59,14 +59,17 @@ Passing `NextHop.send` is what lets the package dial, and it waits for as long a
 Headers aren't authenticated, so whoever can reach a relay can send to any host in its table.
 
 ## Testing a table offline
-`with forwarder` gives a test fake next hops. They take messages only where you `listen`, until you `take_down`, and keep them in `NextHop.deliveries`. `follow` runs a message along its whole route, as if every relay had the same table.
+`with forwarder` gives a test fake next hops. They take messages only where you `listen`, until you `take_down`, and keep them in `NextHop.deliveries`. `follow` runs a message along its whole route, as if every relay had the same table. Check the deliveries as well as the journey: its ids come from the route, so it looks the same when an entry points at the wrong live host.
 
 ```stet
-test "the table reaches the edge" with forwarder {
-  NextHop.listen("core.lab", 7000)
-  NextHop.listen("edge.lab", 7000)
+test "the table reaches the edge by way of the core" with forwarder {
+  core = Endpoint { host: "core.lab", port: 7000 }
+  edge = Endpoint { host: "edge.lab", port: 7000 }
+  for to in [core, edge] { NextHop.listen(to.host, to.port) }
+
   journey = forwarder.follow(lab_hosts(), greeting(), NextHop.send)
-  expect journey.reached == [2, 3] and journey.ending == :dropped(:end_of_route)
+  expect journey.ending == :dropped(:end_of_route)
+  expect NextHop.deliveries.map(delivery => delivery.to) == [core, edge]
 }
 ```
 

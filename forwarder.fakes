@@ -2,8 +2,8 @@
 
 pub data Delivery { to: Endpoint, message: List<u8> }
 
-// Only an endpoint that's listening takes a message, so a wrong entry in a table shows up as a
-// failed send. At first none is listening.
+// Only an endpoint that's listening takes a message, and at first none is. An entry in a table that
+// points at the wrong live host doesn't fail, and shows up only in `deliveries`.
 pub shared type FakeNextHops {
   listening: List<Endpoint> = [],
   pub readonly deliveries: List<Delivery> = [],
@@ -29,7 +29,7 @@ pub FakeNextHops is NextHop {
 with NextHop = FakeNextHops {}
 
 pub data Journey {
-  reached: List<HostId>,  // The hosts that were sent the message, in order.
+  reached: List<HostId>,  // The ids that it was sent to, in order, wherever the table put them.
   message: List<u8>,  // What the last host got.
   ending: Outcome,  // What that host would make of it: `:dropped(:end_of_route)` at a destination.
 }

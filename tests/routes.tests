@@ -33,11 +33,20 @@ test "a budget that's just enough reaches the end of the route" {
     == :dropped(:end_of_route)
 }
 
-test "a wrong entry in the table shows up as a failed send" {
+test "an entry that points where nothing listens shows up as a failed send" {
   var hosts = start_lab()
   hosts[3] = each(Endpoint { host: "croe.lab", port: 7001 }, Endpoint { host: "core.lab", port: 7 })
   journey = forwarder.follow(hosts, message_via([1, 2, 3]), NextHop.send)
   expect journey.reached == [2] and journey.ending == :dropped(:send_failed(3))
+}
+
+test "an entry that points at the wrong live host shows up in the deliveries" {
+  right = start_lab()
+  var hosts = copy right
+  hosts[3] = right[1]
+  journey = forwarder.follow(hosts, message_via([1, 2, 3]), NextHop.send)
+  expect journey.reached == [2, 3] and journey.ending == :dropped(:end_of_route)
+  expect NextHop.deliveries.map(delivery => delivery.to) == [right[2], right[1]]
 }
 
 test "a host that's down stops only the routes through it" {
