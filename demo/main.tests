@@ -1,3 +1,5 @@
+import backoff
+import error
 import fake_net
 import forwarder { Outcome }
 
@@ -22,6 +24,19 @@ test "each answer of the socket becomes the outcome that's true of it" {
   Udp.send.answer_next(answer)
   with NextHop = UdpHops { socket: net.listen_udp(loopback, 0) } {
     expect forwarder.forward(hosts, two_stops.encode("hello"), NextHop.send) == outcome
+  }
+
+  expect Udp.send.calls.size == 1
+}
+
+test "a caller's retry doesn't send a message again, or report that nothing was done" {
+  hosts = table_to(net.listen_udp(loopback, 0))
+  Udp.send.answer_next(each(Udp.send.sent, :timed_out, :canceled, :malformed))
+  with NextHop = UdpHops { socket: net.listen_udp(loopback, 0) } {
+    expect backoff.retry(() => {
+      _ = forwarder.forward(hosts, two_stops.encode("hello"), NextHop.send)
+      fail error.unavailable("the caller's next step failed")
+    }) fails e and e.retry_advice() is :outcome_unknown
   }
 
   expect Udp.send.calls.size == 1

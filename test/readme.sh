@@ -15,8 +15,20 @@ stet new "$folder/app" tool empty
 cd "$folder/app"
 stet add "$package" lab/forwarder
 example 1 > src/main.stet
-example 2 > src/main.tests
+{ printf 'import backoff\nimport error\n\n'; example 2; } > src/main.tests
 grep -q '^test ' src/main.tests
+
+# Importers start from the example's provider, so it has to be safe under a retry.
+cat >> src/main.tests <<'END'
+
+test "a retry doesn't send a message again" with NextHop = PrintedHops {} {
+  expect backoff.retry(() => {
+    _ = forwarder.forward(lab_hosts(), greeting(), NextHop.send)
+    fail error.unavailable("the caller's next step failed")
+  }) fails _
+  expect NextHop.send.calls.size == 1
+}
+END
 
 stet test
 stet run > "$folder/output"
