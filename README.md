@@ -9,6 +9,7 @@ You supply the table of hosts, and the transport, as a provider of the port `Nex
 ```stet
 import lab/forwarder { Endpoint, Header, HostTable, NextHop, Segment }
 import net
+import tasks
 
 fn lab_hosts() -> HostTable {
   var hosts = HostTable()
@@ -29,6 +30,7 @@ type PrintedHops {}
 
 PrintedHops is NextHop {
   fn send(self, host: Host, _port: net.Port, message: [u8]) -> NextHop.send {
+    tasks.mark_side_effect()  // Or a caller's `backoff.retry` could send the message again.
     Console.print("{message.size} bytes for {host}")
     :sent
   }
@@ -46,6 +48,8 @@ fn main() {
 ```
 
 Passing `NextHop.send` is what lets the package dial, and it waits for as long as your provider does. A send that times out, is canceled or breaks is `:unconfirmed`, since the host may have the message.
+
+A provider should call `tasks.mark_side_effect()` before it sends. The package and its fakes can't, since that takes a grant, so `backoff.retry` does repeat a send to the fakes.
 
 | A message is dropped as | When |
 |-|-|

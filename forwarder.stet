@@ -29,7 +29,8 @@ pub type HostTable = Map<HostId, Endpoint>
 
 // The transport, which the program provides. It also chooses how long to wait.
 pub port NextHop {
-  // Sends one whole message. :failed means that the host didn't get it.
+  // Sends one whole message, after calling `tasks.mark_side_effect`. :failed means that the host
+  // didn't get it.
   send(host: Host, port: Port, message: [u8]) dials host within forever -> sent | failed
 }
 

@@ -22,6 +22,7 @@ UdpHops is NextHop {
     claim (result is :failed) == (Udp.send returned :refused or Udp.send returned :closed)
     claim never uses Udp except [Udp.send]
 
+    tasks.mark_side_effect()  // Or a caller's `backoff.retry` could send the message again.
     match Udp.send(@socket, host, port, message) {
       :sent => :sent
       :refused | :closed => :failed
