@@ -47,9 +47,11 @@ fn main() {
 }
 ```
 
-Passing `NextHop.send` is what lets the package dial, and it waits for as long as your provider does. A send that times out, is canceled or breaks is `:unconfirmed`, since the host may have the message.
+Passing `NextHop.send` is what lets the package dial, and it waits for as long as your provider does. To set a limit, call `forward` inside `tasks.limit_waits`.
 
-A provider should call `tasks.mark_side_effect()` before it sends. The package and its fakes can't, since that takes a grant, so `backoff.retry` does repeat a send to the fakes.
+Your provider has two duties:
+- Call `tasks.mark_side_effect()` before it sends. The package and its fakes can't, since that takes a grant, so `backoff.retry` does repeat a send to the fakes.
+- Answer `:timed_out`, `:canceled` or `:malformed` if a send times out, is canceled or breaks. The outcome is then `:unconfirmed`, since the host may have the message. `:failed` is always reported as a drop, even after a deadline.
 
 | A message is dropped as | When |
 |-|-|

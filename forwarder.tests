@@ -1,3 +1,5 @@
+import tasks
+
 fn lab_hosts() -> HostTable {
   Map.of_pairs([
     (HostId(1), Endpoint { host: "one.lab", port: 7001 }),
@@ -59,4 +61,30 @@ test "a send with no clear answer isn't called a drop, and isn't tried again" {
   NextHop.send.answer_next(each(:timed_out, :canceled, :malformed))
   outcome = forward(lab_hosts(), header_via([1, 2]).encode([]), NextHop.send)
   expect outcome == :unconfirmed(2) and NextHop.send.calls.size == 1
+}
+
+// Its host never answers, so it waits until it's interrupted.
+type StuckHops { answer: NextHop.send }
+
+StuckHops is NextHop {
+  fn send(self, _host: Host, _port: Port, _message: [u8]) -> NextHop.send {
+    _ = tasks.sleep(24h)
+    @answer
+  }
+}
+
+test "a caller's deadline ends a stuck send, and the outcome is whatever the provider then says" {
+  (answer, outcome) = each(
+    (NextHop.send.timed_out, Outcome.unconfirmed(2)),
+    (:canceled, :unconfirmed(2)),
+    (:failed, :dropped(:send_failed(2))),
+  )
+
+  message = header_via([1, 2]).encode([])
+  start = Clock.monotonic()
+  with NextHop = StuckHops { answer } {
+    expect tasks.limit_waits(1s, () => forward(lab_hosts(), message, NextHop.send)) == outcome
+  }
+
+  expect Clock.monotonic() - start == 1s
 }
