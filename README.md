@@ -109,5 +109,5 @@ Only tested:
 - The wording of each reason.
 - Journeys of several hops, including ones that run at the same time while sends are lost or late.
 - The fake next hops and `follow`.
-- The rest of the demo. Its refused and broken sends are tried on a simulated network, and only those that succeed on real sockets.
+- The rest of the demo. Sends that succeed or are refused are tried on real sockets, and those that break off only on a simulated network.
 - That the package needs no grants, that a caller's `uses` list has to name `NextHop.send`, and that the examples on this page run.

@@ -79,10 +79,15 @@ fn main() {
     hosts[HostId(id)] = endpoint_of(sockets[id])
   }
 
+  // Nothing can be sent to this one, since the sockets are all IPv4.
+  hosts[4] = Endpoint { host: "::1", port: 7000 }
+
   plain = Header { segments: [0, 2, 1, 3].map(id => Segment { host_id: HostId(id) }), budget: 8 }
   var with_rules = copy plain
   with_rules.segments[0].marks = true
   with_rules.segments[1].strips = true
+  var cut_off = copy plain
+  cut_off.segments[2].host_id = 4
 
   with NextHop = UdpHops { socket: net.listen_udp(loopback, 0) } {
     Console.print("A route through hosts 0, 2, 1 and 3:")
@@ -93,5 +98,7 @@ fn main() {
     travel(hosts, sockets, Header { ..plain, budget: 1 })
     Console.print("With a pointer past the list:")
     travel(hosts, sockets, Header { ..plain, pointer: 4 })
+    Console.print("Through a host that the socket can't send to:")
+    travel(hosts, sockets, cut_off)
   }
 }

@@ -22,4 +22,7 @@ With a budget of one hop:
   host 2 drops it: the hop budget is zero
 With a pointer past the list:
   host 0 drops it: the pointer is at or past the end of the segment list
+Through a host that the socket can't send to:
+  host 0 forwards it to host 2
+  host 2 drops it: the message couldn't be sent to host 4
 END
