@@ -37,6 +37,10 @@ diff - "$folder/output" <<'END'
 forwarded to host 2
 END
 
+# The port says which argument it dials, so an importer can see which hosts the package may reach.
+stet needs -v > "$folder/output"
+grep -F 'code to lab/forwarder: connect core.lab' "$folder/output"
+
 # Importers copy the example's test, so it has to pass the right table and no other. Here each entry
 # points at either host, or at a port where nothing listens.
 places='core.lab:7000 edge.lab:7000 edge.lab:7001'

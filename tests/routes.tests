@@ -87,6 +87,7 @@ test "the longest route ends, even though it goes round in circles" {
 
   (header, delivered) = Header.decode(journey.message)
   expect header.pointer == 254 and header.budget == 1 and delivered == payload
+  expect NextHop.deliveries[253].message == journey.message
 }
 
 test "tasks that forward at the same time each deliver their own message" {
