@@ -1,10 +1,11 @@
 # Notes
 
 ## Open questions
-- **What does stripping leave?** If it removed every segment after the current one, no host would be left to dial, and the rule could only drop messages. So it keeps the next segment and removes those after it, which makes the next host the destination.
-- **What happens at the last segment?** Advancing would put the pointer at the end of the list, so a relay drops the message, with a reason of its own. The last segment names the destination, which reads the message and doesn't forward it.
+- **What does stripping leave?** If it removed every segment after the current one, no host would be left to dial, and the rule could only drop messages. So it keeps the next segment and removes those after it, which makes the next host the destination. On the route A, B, C, a strip at A has B read the message, and C never gets it.
+- **What happens at the last segment?** Advancing would put the pointer at the end of the list, so a relay drops the message, with a reason of its own. The last segment names the destination, which reads the message and doesn't forward it. So that segment's rule is never applied, and a mark there does nothing. The alternative is an outcome of its own for a delivery, with the rule applied.
+- **May a destination read a message whose budget is zero?** SPEC.md says that such a message is dropped. No relay sends it on, but at the last segment the reason is the end of the route, so the destination reads it. The alternative is to report the spent budget first, and then a route of n hops needs a budget of n + 1.
 - **Where does a mark go?** SPEC.md lists no field for it, so the header has a byte of flags as well.
-- **Should a relay check that the current segment names it?** SPEC.md gives a relay no id of its own, so it doesn't.
+- **Should a relay check that the current segment names it?** SPEC.md gives a relay no id of its own, so it doesn't. If a table points at the wrong relay, that one forwards the message, or reads it as if it were the destination.
 
 ## Rules that must always hold
 1. A message whose pointer is at or past the end of its list is dropped. It never starts its route again.

@@ -65,7 +65,7 @@ Your provider has two duties:
 Headers aren't authenticated, so whoever can reach a relay can send to any host in its table.
 
 ## Testing a table offline
-`with forwarder` gives a test fake next hops. They take messages only where you `listen`, until you `take_down`, and keep them in `NextHop.deliveries`. `follow` runs a message along its whole route, as if every relay had the same table. Check the deliveries as well as the journey: its ids come from the route, so it looks the same when an entry points at the wrong live host.
+`with forwarder` gives a test fake next hops. They take messages only where you `listen`, until you `take_down`, and keep them in `NextHop.deliveries`. They compare hosts as text, so spell each one as the table does. `follow` runs a message along its whole route, as if every relay had the same table. Check the deliveries as well as the journey: its ids come from the route, so it looks the same when an entry points at the wrong live host.
 
 ```stet
 test "the table reaches the edge by way of the core" with forwarder {
@@ -109,5 +109,6 @@ Only tested:
 - The wording of each reason.
 - Journeys of several hops, including ones that run at the same time while sends are lost or late.
 - The fake next hops and `follow`.
+- That `backoff.retry` doesn't repeat a send by the demo's provider or the one on this page, and that a caller's deadline ends a stuck send.
 - The rest of the demo. Sends that succeed or are refused are tried on real sockets, and those that break off only on a simulated network.
 - That the package needs no grants, that a caller's `uses` list has to name `NextHop.send`, and that the examples on this page run.
