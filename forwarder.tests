@@ -50,6 +50,12 @@ test "a message that's dropped isn't sent, and its reason is put in words" {
   expect NextHop.send never called
 }
 
+test "a message with no budget is dropped at its destination too" {
+  message: List<u8> = [1, 2, 1, 0, 0, 0, 0, 0, 1, 0, 0, 0, 0, 2, 0, 'h', 'i']
+  expect forward(lab_hosts(), message, NextHop.send) == :dropped(:budget_spent)
+  expect NextHop.send never called
+}
+
 test "a failed send is a drop, and isn't tried again" {
   NextHop.send.answer_next(:failed)
   outcome = forward(lab_hosts(), header_via([1, 2]).encode([]), NextHop.send)
