@@ -50,6 +50,11 @@ pub fn relay(hosts: HostTable, message: [u8]) -> Outcome {
     is_well_formed(leaving) and leaving.size <= message.size
   }
 
+  // Wherever it is on its route, a message with no budget is neither passed on nor read.
+  claim if is_well_formed(message) and message[2] < message[1] {
+    (result is :dropped(:budget_spent)) == (message[3] == 0)
+  }
+
   // The outcome is true. No two reasons fit the same call, so this also settles which comes first.
   claim (result is :forwarded(_)) == (NextHop.send returned :sent)
   claim (result is :dropped(_)) == (NextHop.send never called or NextHop.send returned :failed)
