@@ -57,8 +57,8 @@ Your provider has two duties:
 |-|-|
 | `:malformed(why)` | Its header is cut short, or has an unknown version, flag or rule bit. |
 | `:pointer_past_end` | Its pointer is at or past the end of the list. |
+| `:budget_spent` | Its budget is zero, even at its destination. So a route of n segments needs a budget of n. |
 | `:end_of_route` | Its current segment is the last. A destination reads it with `(header, payload) = Header.decode(message)`. |
-| `:budget_spent` | Its budget is zero. |
 | `:unknown_host(id)` | The next segment's host isn't in the table. |
 | `:send_failed(id)` | The provider answered `:failed`. |
 

@@ -39,9 +39,9 @@ pub fn Hop.prepare(message: [u8]) -> Hop fails DropReason {
 
 fn advance(take arrived: Header) -> Header fails DropReason {
   current = arrived.segments.get(arrived.pointer) else fail :pointer_past_end
+  if arrived.budget == 0 { fail :budget_spent }
   next = Int(arrived.pointer) + 1
   if next == arrived.segments.size { fail :end_of_route }
-  if arrived.budget == 0 { fail :budget_spent }
 
   var leaving = arrived
   if current.marks { leaving.is_marked = true }

@@ -59,7 +59,7 @@ test "the last of the budget pays for one hop, and no more" {
 test "the header's form is checked first, then the pointer, then the budget" {
   expect Hop.prepare([1, 0, 0, 0, 2]) fails :malformed(:unknown_flags(2))
   expect Hop.prepare([1, 0, 0, 0, 0]) fails :pointer_past_end
-  expect Hop.prepare([1, 1, 0, 0, 0, 0, 0, 0, 7, 0]) fails :end_of_route
+  expect Hop.prepare([1, 1, 0, 0, 0, 0, 0, 0, 7, 0]) fails :budget_spent
 }
 
 // It has no `else`, so a new reason doesn't compile until its words are here.

@@ -63,9 +63,10 @@ pub fn relay(hosts: HostTable, message: [u8]) -> Outcome {
     :dropped(:malformed(problem)) =>
       not is_well_formed(message) and is_first_problem(message, problem)
     :dropped(:pointer_past_end) => is_well_formed(message) and message[2] >= message[1]
-    :dropped(:end_of_route) => is_well_formed(message) and Int(message[2]) + 1 == message[1]
+    :dropped(:end_of_route) =>
+      is_well_formed(message) and Int(message[2]) + 1 == message[1] and message[3] > 0
     :dropped(:budget_spent) =>
-      is_well_formed(message) and Int(message[2]) + 1 < message[1] and message[3] == 0
+      is_well_formed(message) and message[2] < message[1] and message[3] == 0
     :dropped(:unknown_host(id)) =>
       can_advance(message) and id == next_host_id(message) and not hosts.has(id)
     :dropped(:send_failed(id)) =>

@@ -27,10 +27,14 @@ test "a message visits each host of its route, and stops at the last" {
   expect NextHop.deliveries.map(delivery => delivery.to) == [hosts[3], hosts[2], hosts[1]]
 }
 
-test "a budget that's just enough reaches the end of the route" {
-  header = Header { segments: [Segment { host_id: 1 }, Segment { host_id: 2 }], budget: 1 }
-  expect forwarder.follow(start_lab(), header.encode([]), NextHop.send).ending
-    == :dropped(:end_of_route)
+test "a route of n segments needs a budget of n" {
+  hosts = start_lab()
+  size = each(u8(1), 2, 3, 255)
+  header = Header { segments: List.filled(size, Segment { host_id: 1 }), budget: size }
+  expect forwarder.follow(hosts, header.encode([]), NextHop.send).ending == :dropped(:end_of_route)
+
+  short = forwarder.follow(hosts, Header { ..header, budget: size - 1 }.encode([]), NextHop.send)
+  expect short.reached.size == size - 1 and short.ending == :dropped(:budget_spent)
 }
 
 test "an entry that points where nothing listens shows up as a failed send" {
@@ -158,10 +162,10 @@ test "a journey agrees with a plain walk" (stops: Stops, budget: Small, payload:
   expect journey.ending == :dropped(
     if size == 0 {
       :pointer_past_end
-    } else if hops + 1 == size {
-      :end_of_route
     } else if hops == budget {
       :budget_spent
+    } else if hops + 1 == size {
+      :end_of_route
     } else {
       :unknown_host(4)
     }
