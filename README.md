@@ -4,12 +4,14 @@ A Stet package that relays messages whose sender chose the whole path. For each 
 Add it with `stet add DIR lab/forwarder`, where DIR is this folder. It needs no grants.
 
 ## Relaying
-You supply the table of hosts, and the transport, as a provider of the port `NextHop`. This one only prints. demo/main.stet has one for UDP, and `stet build demo/main.stet -o tmp/demo` builds it.
+You supply the relay's own host id, the table of hosts, and the transport, as a provider of the port `NextHop`. This one only prints. demo/main.stet has one for UDP, and `stet build demo/main.stet -o tmp/demo` builds it.
 
 ```stet
 import lab/forwarder { Endpoint, Header, HostTable, NextHop, Segment }
 import net
 import tasks
+
+const own_id = 1  // A relay needn't be in its own table.
 
 fn lab_hosts() -> HostTable {
   var hosts = HostTable()
@@ -38,7 +40,7 @@ PrintedHops is NextHop {
 
 fn main() {
   with NextHop = PrintedHops {} {
-    match forwarder.forward(lab_hosts(), greeting(), NextHop.send) {
+    match forwarder.forward(own_id, lab_hosts(), greeting(), NextHop.send) {
       :forwarded(id) => Console.print("forwarded to host {id}")
       :dropped(reason) => Console.print("dropped: {reason}")
       :unconfirmed(id) => Console.print("host {id} may not have got it")
@@ -57,6 +59,7 @@ Your provider has two duties:
 |-|-|
 | `:malformed(why)` | Its header is cut short, or has an unknown version, flag or rule bit. |
 | `:pointer_past_end` | Its pointer is at or past the end of the list. |
+| `:wrong_host(id)` | Its current segment names the host `id`, which isn't this relay. |
 | `:budget_spent` | Its budget is zero, even at its destination. So a route of n segments needs a budget of n. |
 | `:end_of_route` | Its current segment is the last. A destination reads it with `(header, payload) = Header.decode(message)`. |
 | `:unknown_host(id)` | The next segment's host isn't in the table. |

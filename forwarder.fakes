@@ -42,9 +42,13 @@ pub fn follow(
   send: fn(Host, Port, [u8]) -> NextHop.send,
 ) -> Journey {
   var reached = List<HostId>(), arrived = copy message
+  var here = first_relay(message) catch reason {
+    return Journey { reached, message: arrived, ending: :dropped(reason) }
+  }
+
   loop {
     var sent = List<u8>()
-    outcome = forward(hosts, arrived, (host, port, bytes) => {
+    outcome = forward(here, hosts, arrived, (host, port, bytes) => {
       sent = copy bytes
       send(host, port, bytes)
     })
@@ -52,5 +56,13 @@ pub fn follow(
     :forwarded(id) = outcome else return Journey { reached, message: arrived, ending: outcome }
     reached.push(id)
     arrived = sent
+    here = id
   }
+}
+
+// The host that the current segment names. If there's none, any relay drops it for this reason.
+fn first_relay(message: [u8]) -> HostId fails DropReason {
+  (decoded, _) = Header.decode(message) catch problem { fail :malformed(problem) }
+  current = decoded.segments.get(decoded.pointer) else fail :pointer_past_end
+  current.host_id
 }

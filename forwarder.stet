@@ -1,6 +1,6 @@
 // A relay for messages whose sender chose the whole path.
 //
-//     match forwarder.forward(hosts, message, NextHop.send) {
+//     match forwarder.forward(own_id, hosts, message, NextHop.send) {
 //       :forwarded(_) => {}
 //       :dropped(reason) => Log.line("dropped: {reason}")
 //       :unconfirmed(id) => Log.line("host {id} may not have got a message")
@@ -39,16 +39,19 @@ pub type Outcome =
   | dropped(DropReason)
   | unconfirmed(HostId)  // The send timed out or broke off, so the host may or may not have it.
 
-// Relays one message to the host that its next segment names. Pass `NextHop.send` as `send`.
+// Relays one message to the host that its next segment names. `own_id` is this relay's host id,
+// which needn't be in `hosts`.
 //
-// It's a parameter because a package that calls a `dials` operation by itself can only be added as
-// trusted. This way the right to dial stays with the caller, and the package needs no grants.
+// Pass `NextHop.send` as `send`. It's a parameter because a package that calls a `dials` operation
+// by itself can only be added as trusted. This way the right to dial stays with the caller, and the
+// package needs no grants.
 pub fn forward(
+  own_id: HostId,
   hosts: HostTable,
   message: [u8],
   send: fn(Host, Port, [u8]) -> NextHop.send,
 ) -> Outcome {
-  next = Hop.prepare(message) catch reason { return :dropped(reason) }
+  next = Hop.prepare(own_id, message) catch reason { return :dropped(reason) }
   endpoint = hosts.get(next.host_id) else return :dropped(:unknown_host(next.host_id))
   match send(endpoint.host, endpoint.port, next.message) {
     :sent => :forwarded(next.host_id)

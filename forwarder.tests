@@ -14,7 +14,7 @@ fn header_via(ids: [HostId]) -> Header {
 test "the rewritten message is sent to the host that the next segment names" {
   NextHop.send.answer_next(:sent)
   arrived = header_via([1, 2, 1])
-  expect forward(lab_hosts(), arrived.encode("hello"), NextHop.send) == :forwarded(2)
+  expect forward(1, lab_hosts(), arrived.encode("hello"), NextHop.send) == :forwarded(2)
 
   expect NextHop.send.calls.size == 1
   sent = NextHop.send.calls[0].args
@@ -24,7 +24,7 @@ test "the rewritten message is sent to the host that the next segment names" {
 
 test "only the next host has to be in the table" {
   NextHop.send.answer_next(:sent)
-  expect forward(lab_hosts(), header_via([8, 1, 9]).encode([]), NextHop.send) == :forwarded(1)
+  expect forward(8, lab_hosts(), header_via([8, 1, 9]).encode([]), NextHop.send) == :forwarded(1)
 }
 
 test "a message that's dropped isn't sent, and its reason is put in words" {
@@ -41,31 +41,68 @@ test "a message that's dropped isn't sent, and its reason is put in words" {
       "the pointer is at or past the end of the segment list",
     ),
     (Header { ..good, budget: 0 }.encode([]), "the hop budget is zero"),
-    (Header { ..good, pointer: 1 }.encode([]), "no segment follows the current one"),
+    (Header { ..good, pointer: 1 }.encode([]), "the current segment names host 2, not this relay"),
+    (header_via([1]).encode([]), "no segment follows the current one"),
     (header_via([1, 3]).encode([]), "host 3 isn't in the table"),
     (header_via([1, 0xffff_ffff]).encode([]), "host 4294967295 isn't in the table"),
   )
 
-  expect forward(lab_hosts(), message, NextHop.send) is :dropped(reason) and "{reason}" == words
+  expect forward(1, lab_hosts(), message, NextHop.send) is :dropped(reason) and "{reason}" == words
   expect NextHop.send never called
 }
 
 test "a message with no budget is dropped at its destination too" {
   message: List<u8> = [1, 2, 1, 0, 0, 0, 0, 0, 1, 0, 0, 0, 0, 2, 0, 'h', 'i']
-  expect forward(lab_hosts(), message, NextHop.send) == :dropped(:budget_spent)
+  expect forward(2, lab_hosts(), message, NextHop.send) == :dropped(:budget_spent)
   expect NextHop.send never called
+}
+
+test "only the relay that the current segment names sends a message on" {
+  var hosts = lab_hosts()
+  hosts[3] = Endpoint { host: "three.lab", port: 7003 }
+  arrived = Header { ..header_via([1, 2, 3]), pointer: 1, budget: 5 }
+  for (header, reason) in [
+    (arrived, DropReason.wrong_host(2)),
+    (Header { ..arrived, budget: 0 }, DropReason.wrong_host(2)),
+    (Header { ..arrived, pointer: 3 }, DropReason.pointer_past_end),
+  ] {
+    expect forward(3, hosts, header.encode("hi"), NextHop.send) == :dropped(reason)
+  }
+
+  expect NextHop.send never called
+
+  NextHop.send.answer_next(:sent)
+  expect forward(2, hosts, arrived.encode("hi"), NextHop.send) == :forwarded(3)
+  sent = NextHop.send.calls[0].args
+  expect sent.host == "three.lab" and sent.port == 7003
+  expect sent.message == Header { ..arrived, pointer: 2, budget: 4 }.encode("hi")
+}
+
+test "a message at its last segment isn't read by another host" {
+  arrived = Header { ..header_via([1, 2]), pointer: 1, budget: 5 }
+  expect forward(3, lab_hosts(), arrived.encode("hi"), NextHop.send) == :dropped(:wrong_host(2))
+  expect NextHop.send never called
+}
+
+test "a hop to the relay itself goes through the table like any other" {
+  message = header_via([1, 1]).encode([])
+  expect forward(1, HostTable(), message, NextHop.send) == :dropped(:unknown_host(1))
+
+  NextHop.send.answer_next(:sent)
+  expect forward(1, lab_hosts(), message, NextHop.send) == :forwarded(1)
+  expect NextHop.send.calls[0].args.host == "one.lab"
 }
 
 test "a failed send is a drop, and isn't tried again" {
   NextHop.send.answer_next(:failed)
-  outcome = forward(lab_hosts(), header_via([1, 2]).encode([]), NextHop.send)
+  outcome = forward(1, lab_hosts(), header_via([1, 2]).encode([]), NextHop.send)
   expect outcome == :dropped(:send_failed(2)) and NextHop.send.calls.size == 1
   expect outcome is :dropped(reason) and "{reason}" == "the message couldn't be sent to host 2"
 }
 
 test "a send with no clear answer isn't called a drop, and isn't tried again" {
   NextHop.send.answer_next(each(:timed_out, :canceled, :malformed))
-  outcome = forward(lab_hosts(), header_via([1, 2]).encode([]), NextHop.send)
+  outcome = forward(1, lab_hosts(), header_via([1, 2]).encode([]), NextHop.send)
   expect outcome == :unconfirmed(2) and NextHop.send.calls.size == 1
 }
 
@@ -89,7 +126,7 @@ test "a caller's deadline ends a stuck send, and the outcome is whatever the pro
   message = header_via([1, 2]).encode([])
   start = Clock.monotonic()
   with NextHop = StuckHops { answer } {
-    expect tasks.limit_waits(1s, () => forward(lab_hosts(), message, NextHop.send)) == outcome
+    expect tasks.limit_waits(1s, () => forward(1, lab_hosts(), message, NextHop.send)) == outcome
   }
 
   expect Clock.monotonic() - start == 1s

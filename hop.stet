@@ -5,6 +5,7 @@ import ./header { Header, HostId, Malformed, is_well_formed }
 pub type DropReason =
   | malformed(Malformed)
   | pointer_past_end  // The pointer arrived at or past the end of the list.
+  | wrong_host(HostId)  // The current segment names this host, which isn't the relay.
   | end_of_route  // The current segment is the last, so advancing would reach the end of the list.
   | budget_spent
   | unknown_host(HostId)  // The table has no entry for the next segment's host.
@@ -15,6 +16,7 @@ DropReason is Shown {
     match self {
       :malformed(problem) => "{problem}"
       :pointer_past_end => "the pointer is at or past the end of the segment list"
+      :wrong_host(id) => "the current segment names host {id}, not this relay"
       :end_of_route => "no segment follows the current one"
       :budget_spent => "the hop budget is zero"
       :unknown_host(id) => "host {id} isn't in the table"
@@ -27,18 +29,19 @@ DropReason is Shown {
 pub data Hop { host_id: HostId, message: List<u8> }
 
 // Checks the header, applies the current segment's rule, advances the pointer and spends one hop.
-pub fn Hop.prepare(message: [u8]) -> Hop fails DropReason {
-  claim succeeds == can_advance(message)
+pub fn Hop.prepare(own_id: HostId, message: [u8]) -> Hop fails DropReason {
+  claim succeeds == (is_for(own_id, message) and can_advance(message))
   claim if succeeds { result.host_id == next_host_id(message) }
   claim if succeeds { is_rewrite(message, result.message) }
 
   (arrived, payload) = Header.decode(message) catch problem { fail :malformed(problem) }
-  leaving = advance(arrived)
+  leaving = advance(own_id, arrived)
   Hop { host_id: leaving.segments[leaving.pointer].host_id, message: leaving.encode(payload) }
 }
 
-fn advance(take arrived: Header) -> Header fails DropReason {
+fn advance(own_id: HostId, take arrived: Header) -> Header fails DropReason {
   current = arrived.segments.get(arrived.pointer) else fail :pointer_past_end
+  if current.host_id != own_id { fail :wrong_host(current.host_id) }
   if arrived.budget == 0 { fail :budget_spent }
   next = Int(arrived.pointer) + 1
   if next == arrived.segments.size { fail :end_of_route }
@@ -53,6 +56,13 @@ fn advance(take arrived: Header) -> Header fails DropReason {
 
 // One hop again, for claims, in terms of the bytes that arrive and leave. Byte 1 is the number of
 // segments, 2 is the pointer, 3 is the budget and 4 is the flags.
+
+// Whether the message has a current segment, and that segment names this host.
+pub spec fn is_for(id: HostId, message: [u8]) -> Bool {
+  is_well_formed(message)
+    and message[2] < message[1]
+    and message.load_be32(5 + 5 * Int(message[2])) == id
+}
 
 pub spec fn can_advance(message: [u8]) -> Bool {
   is_well_formed(message) and Int(message[2]) + 1 < message[1] and message[3] > 0

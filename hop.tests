@@ -5,10 +5,13 @@ fn route_of(size: u8) -> Header {
   Header { segments: List.filled_by(size, i => Segment { host_id: u32(10 + i) }), budget: 8 }
 }
 
-fn after_hop(arrived: Header) -> Header { Header.decode(Hop.prepare(arrived.encode([])).message).0 }
+fn after_hop(arrived: Header) -> Header {
+  hop = Hop.prepare(arrived.segments[arrived.pointer].host_id, arrived.encode([]))
+  Header.decode(hop.message).0
+}
 
 test "a hop, worked by hand" {
-  hop = Hop.prepare([1, 3, 0, 9, 0, 0, 0, 0, 7, 3, 0, 0, 1, 2, 1, 0, 0, 0, 9, 0, 'h', 'i'])
+  hop = Hop.prepare(7, [1, 3, 0, 9, 0, 0, 0, 0, 7, 3, 0, 0, 1, 2, 1, 0, 0, 0, 9, 0, 'h', 'i'])
   expect hop.host_id == 258
   expect hop.message == [1, 2, 1, 8, 1, 0, 0, 0, 7, 3, 0, 0, 1, 2, 1, 'h', 'i']
 }
@@ -40,26 +43,27 @@ test "a pointer at or past the end is dropped" {
   size = each(u8(0), 1, 3, 254, 255)
   for pointer in Int(size)..=255 {
     arrived = Header { ..route_of(size), pointer: u8(pointer) }
-    expect Hop.prepare(arrived.encode([])) fails :pointer_past_end
+    expect Hop.prepare(10, arrived.encode([])) fails :pointer_past_end
   }
 }
 
 test "the last segment has no next host" {
   size = each(u8(1), 2, 255)
   arrived = Header { ..route_of(size), pointer: size - 1 }
-  expect Hop.prepare(arrived.encode([])) fails :end_of_route
+  expect Hop.prepare(HostId(size) + 9, arrived.encode([])) fails :end_of_route
 }
 
 test "the last of the budget pays for one hop, and no more" {
   spent = after_hop(Header { ..route_of(4), budget: 1 })
   expect spent.budget == 0
-  expect Hop.prepare(spent.encode([])) fails :budget_spent
+  expect Hop.prepare(11, spent.encode([])) fails :budget_spent
 }
 
-test "the header's form is checked first, then the pointer, then the budget" {
-  expect Hop.prepare([1, 0, 0, 0, 2]) fails :malformed(:unknown_flags(2))
-  expect Hop.prepare([1, 0, 0, 0, 0]) fails :pointer_past_end
-  expect Hop.prepare([1, 1, 0, 0, 0, 0, 0, 0, 7, 0]) fails :budget_spent
+test "the header's form is checked first, then the pointer, then the host, then the budget" {
+  expect Hop.prepare(7, [1, 0, 0, 0, 2]) fails :malformed(:unknown_flags(2))
+  expect Hop.prepare(7, [1, 0, 0, 0, 0]) fails :pointer_past_end
+  expect Hop.prepare(8, [1, 1, 0, 0, 0, 0, 0, 0, 7, 0]) fails :wrong_host(7)
+  expect Hop.prepare(7, [1, 1, 0, 0, 0, 0, 0, 0, 7, 0]) fails :budget_spent
 }
 
 // It has no `else`, so a new reason doesn't compile until its words are here.
@@ -70,6 +74,7 @@ fn expected_words(reason: DropReason) -> Text {
     :malformed(:unknown_flags(flags)) => "the header has the unknown flags {flags}"
     :malformed(:unknown_rule(segment)) => "segment {segment} has unknown rule bits"
     :pointer_past_end => "the pointer is at or past the end of the segment list"
+    :wrong_host(id) => "the current segment names host {id}, not this relay"
     :end_of_route => "no segment follows the current one"
     :budget_spent => "the hop budget is zero"
     :unknown_host(id) => "host {id} isn't in the table"

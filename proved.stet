@@ -1,7 +1,7 @@
 // Laws that span several calls. This file has no "pub module" line, so users can't import it.
-import ./forwarder { HostTable, NextHop, Outcome }
+import ./forwarder { HostId, HostTable, NextHop, Outcome }
 import ./header { Header, is_first_problem, is_well_formed }
-import ./hop { can_advance, is_rewrite, next_host_id }
+import ./hop { can_advance, is_for, is_rewrite, next_host_id }
 
 pub fn reencodes_to_same_bytes(message: [u8]) -> Bool {
   claim result
@@ -19,18 +19,25 @@ pub fn decodes_to_same_header(original: Header, payload: [u8]) -> Bool {
 }
 
 // No message can hang a relay. A claim of this kind can't cover a wait, so the send is left out.
-pub fn relay_without_sending(hosts: HostTable, message: [u8], answer: NextHop.send) -> Outcome {
+pub fn relay_without_sending(
+  own_id: HostId,
+  hosts: HostTable,
+  message: [u8],
+  answer: NextHop.send,
+) -> Outcome {
   claim terminates
 
-  forwarder.forward(hosts, message, (_, _, _) => answer)
+  forwarder.forward(own_id, hosts, message, (_, _, _) => answer)
 }
 
 // `forward` can't make claims about a function that it's passed, so its laws are here, on the call
 // that a relay makes.
-pub fn relay(hosts: HostTable, message: [u8]) -> Outcome {
+pub fn relay(own_id: HostId, hosts: HostTable, message: [u8]) -> Outcome {
+  spec is_ours = is_for(own_id, message)
+
   // It sends once if it can, and otherwise not at all.
   claim NextHop.send.calls.size
-    == if can_advance(message) and hosts.has(next_host_id(message)) { 1 } else { 0 }
+    == if is_ours and can_advance(message) and hosts.has(next_host_id(message)) { 1 } else { 0 }
 
   claim before NextHop.send(host, port, leaving) {
     can_advance(message)
@@ -50,10 +57,14 @@ pub fn relay(hosts: HostTable, message: [u8]) -> Outcome {
     is_well_formed(leaving) and leaving.size <= message.size
   }
 
-  // Wherever it is on its route, a message with no budget is neither passed on nor read.
-  claim if is_well_formed(message) and message[2] < message[1] {
-    (result is :dropped(:budget_spent)) == (message[3] == 0)
+  // A message that reaches the wrong host is neither passed on nor read.
+  claim if not is_ours {
+    NextHop.send never called
+      and result is :dropped(:malformed(_) | :pointer_past_end | :wrong_host(_))
   }
+
+  // Nor is a message with no budget, wherever it is on its route.
+  claim if is_ours { (result is :dropped(:budget_spent)) == (message[3] == 0) }
 
   // The outcome is true. No two reasons fit the same call, so this also settles which comes first.
   claim (result is :forwarded(_)) == (NextHop.send returned :sent)
@@ -63,15 +74,14 @@ pub fn relay(hosts: HostTable, message: [u8]) -> Outcome {
     :dropped(:malformed(problem)) =>
       not is_well_formed(message) and is_first_problem(message, problem)
     :dropped(:pointer_past_end) => is_well_formed(message) and message[2] >= message[1]
-    :dropped(:end_of_route) =>
-      is_well_formed(message) and Int(message[2]) + 1 == message[1] and message[3] > 0
-    :dropped(:budget_spent) =>
-      is_well_formed(message) and message[2] < message[1] and message[3] == 0
+    :dropped(:wrong_host(id)) => is_for(id, message) and id != own_id
+    :dropped(:end_of_route) => is_ours and Int(message[2]) + 1 == message[1] and message[3] > 0
+    :dropped(:budget_spent) => is_ours and message[3] == 0
     :dropped(:unknown_host(id)) =>
-      can_advance(message) and id == next_host_id(message) and not hosts.has(id)
+      is_ours and can_advance(message) and id == next_host_id(message) and not hosts.has(id)
     :dropped(:send_failed(id)) =>
       NextHop.send returned :failed and can_advance(message) and id == next_host_id(message)
   }
 
-  forwarder.forward(hosts, message, NextHop.send)
+  forwarder.forward(own_id, hosts, message, NextHop.send)
 }

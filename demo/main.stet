@@ -56,7 +56,7 @@ fn travel(hosts: HostTable, sockets: [net.Socket], header: Header) {
 
   loop {
     message = receive(sockets[here])
-    match forwarder.forward(hosts, message, NextHop.send) {
+    match forwarder.forward(here, hosts, message, NextHop.send) {
       :forwarded(next) => {
         Console.print("  host {here} forwards it to host {next}")
         here = next

@@ -23,7 +23,7 @@ test "each answer of the socket becomes the outcome that's true of it" {
 
   Udp.send.answer_next(answer)
   with NextHop = UdpHops { socket: net.listen_udp(loopback, 0) } {
-    expect forwarder.forward(hosts, two_stops.encode("hello"), NextHop.send) == outcome
+    expect forwarder.forward(1, hosts, two_stops.encode("hello"), NextHop.send) == outcome
   }
 
   expect Udp.send.calls.size == 1
@@ -34,7 +34,7 @@ test "a caller's retry doesn't send a message again, or report that nothing was 
   Udp.send.answer_next(each(Udp.send.sent, :timed_out, :canceled, :malformed))
   with NextHop = UdpHops { socket: net.listen_udp(loopback, 0) } {
     expect backoff.retry(() => {
-      _ = forwarder.forward(hosts, two_stops.encode("hello"), NextHop.send)
+      _ = forwarder.forward(1, hosts, two_stops.encode("hello"), NextHop.send)
       fail error.unavailable("the caller's next step failed")
     }) fails e and e.retry_advice() is :outcome_unknown
   }
@@ -48,8 +48,8 @@ test "the largest datagram arrives whole, and one byte more is dropped" {
   payload = List.filled_by(65_507 - two_stops.encode([]).size, i => u8(i % 251))
 
   with NextHop = UdpHops { socket: net.listen_udp(loopback, 0) } {
-    expect forwarder.forward(hosts, two_stops.encode(payload), NextHop.send) == :forwarded(2)
-    expect forwarder.forward(hosts, two_stops.encode(payload + [0]), NextHop.send)
+    expect forwarder.forward(1, hosts, two_stops.encode(payload), NextHop.send) == :forwarded(2)
+    expect forwarder.forward(1, hosts, two_stops.encode(payload + [0]), NextHop.send)
       == :dropped(:send_failed(2))
   }
 

@@ -12,7 +12,7 @@ check_caller_that_uses() {
 import lab/forwarder { HostTable, NextHop, Outcome }
 
 pub fn relay(hosts: HostTable, message: [u8]) -> Outcome uses $1 {
-  forwarder.forward(hosts, message, NextHop.send)
+  forwarder.forward(1, hosts, message, NextHop.send)
 }
 
 fn main() {}

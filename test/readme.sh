@@ -23,7 +23,7 @@ cat >> src/main.tests <<'END'
 
 test "a retry doesn't send a message again" with NextHop = PrintedHops {} {
   expect backoff.retry(() => {
-    _ = forwarder.forward(lab_hosts(), greeting(), NextHop.send)
+    _ = forwarder.forward(1, lab_hosts(), greeting(), NextHop.send)
     fail error.unavailable("the caller's next step failed")
   }) fails _
   expect NextHop.send.calls.size == 1

@@ -83,6 +83,18 @@ test "a malformed message goes nowhere" {
   expect NextHop.send never called
 }
 
+test "a journey starts at the relay that the current segment names, if there is one" {
+  hosts = start_lab()
+  header = Header.decode(message_via([1, 2, 3])).0
+  past = Header { ..header, pointer: each(3, 255) }.encode([])
+  expect forwarder.follow(hosts, past, NextHop.send)
+    == Journey { reached: [], message: past, ending: :dropped(:pointer_past_end) }
+  expect NextHop.send never called
+
+  midway = Header { ..header, pointer: 1 }.encode([])
+  expect forwarder.follow(hosts, midway, NextHop.send).reached == [3]
+}
+
 test "the longest route ends, even though it goes round in circles" {
   ids = List.filled_by(255, i => HostId(1 + i % 3))
   payload = List.filled_by(65_536, i => u8(i % 251))
