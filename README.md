@@ -1,5 +1,5 @@
 # forwarder
-A Stet package that relays messages whose sender chose the whole path. For each message, it checks the header, applies the current segment's rule, advances the pointer, spends one hop of the budget, and dials the host that the next segment names. If it can't, it says why.
+A Stet package that relays messages whose sender chose the whole path. For each message, it checks the header, applies the current segment's rule, advances the pointer, spends one hop of the budget, and dials the host that the next segment names. At the end of the route, it delivers the message instead. If it can do neither, it says why.
 
 Add it with `stet add DIR lab/forwarder`, where DIR is this folder. It needs no grants.
 
@@ -42,6 +42,7 @@ fn main() {
   with NextHop = PrintedHops {} {
     match forwarder.forward(own_id, lab_hosts(), greeting(), NextHop.send) {
       :forwarded(id) => Console.print("forwarded to host {id}")
+      :delivered(_, payload) => Console.print("read {payload.utf8_lossy()}")
       :dropped(reason) => Console.print("dropped: {reason}")
       :unconfirmed(id) => Console.print("host {id} may not have got it")
     }
@@ -55,13 +56,14 @@ Your provider has two duties:
 - Call `tasks.mark_side_effect()` before it sends. The package and its fakes can't, since that takes a grant, so `backoff.retry` does repeat a send to the fakes.
 - Answer `:timed_out`, `:canceled` or `:malformed` if a send times out, is canceled or breaks. The outcome is then `:unconfirmed`, since the host may have the message. `:failed` is always reported as a drop, even after a deadline.
 
-| A message is dropped as | When |
+A message is `:delivered(header, payload)` when its current segment is the last and names this relay, and its budget isn't zero. Nothing is sent. The last segment's mark is applied, and the rest of the header is as it arrived, pointer and budget included.
+
+| A message is dropped as | When (the first row that fits) |
 |-|-|
 | `:malformed(why)` | Its header is cut short, or has an unknown version, flag or rule bit. |
 | `:pointer_past_end` | Its pointer is at or past the end of the list. |
 | `:wrong_host(id)` | Its current segment names the host `id`, which isn't this relay. |
 | `:budget_spent` | Its budget is zero, even at its destination. So a route of n segments needs a budget of n. |
-| `:end_of_route` | Its current segment is the last. A destination reads it with `(header, payload) = Header.decode(message)`. |
 | `:unknown_host(id)` | The next segment's host isn't in the table. |
 | `:send_failed(id)` | The provider answered `:failed`. |
 
@@ -77,7 +79,7 @@ test "the table reaches the edge by way of the core" with forwarder {
   for to in [core, edge] { NextHop.listen(to.host, to.port) }
 
   journey = forwarder.follow(lab_hosts(), greeting(), NextHop.send)
-  expect journey.ending == :dropped(:end_of_route)
+  expect journey.ending is :delivered(_, _)
   expect NextHop.deliveries.map(delivery => delivery.to) == [core, edge]
 }
 ```

@@ -30,8 +30,8 @@ with NextHop = FakeNextHops {}
 
 pub data Journey {
   reached: List<HostId>,  // The ids that it was sent to, in order, wherever the table put them.
-  message: List<u8>,  // What the last host got.
-  ending: Outcome,  // What that host would make of it: `:dropped(:end_of_route)` at a destination.
+  message: List<u8>,      // What the last host got.
+  ending: Outcome,        // What that host made of it, which is `:delivered` at a destination.
 }
 
 // Follows a message from its current segment, as if every host were a relay with this table.

@@ -2,6 +2,7 @@
 //
 //     match forwarder.forward(own_id, hosts, message, NextHop.send) {
 //       :forwarded(_) => {}
+//       :delivered(_, payload) => Console.print(payload.utf8_lossy())
 //       :dropped(reason) => Log.line("dropped: {reason}")
 //       :unconfirmed(id) => Log.line("host {id} may not have got a message")
 //     }
@@ -36,11 +37,12 @@ pub port NextHop {
 
 pub type Outcome =
   | forwarded(HostId)
+  | delivered(header: Header, payload: List<u8>)  // This relay is the destination.
   | dropped(DropReason)
   | unconfirmed(HostId)  // The send timed out or broke off, so the host may or may not have it.
 
-// Relays one message to the host that its next segment names. `own_id` is this relay's host id,
-// which needn't be in `hosts`.
+// Relays one message to the host that its next segment names, or delivers it if its route ends
+// here. `own_id` is this relay's host id, which needn't be in `hosts`.
 //
 // Pass `NextHop.send` as `send`. It's a parameter because a package that calls a `dials` operation
 // by itself can only be added as trusted. This way the right to dial stays with the caller, and the
@@ -51,11 +53,16 @@ pub fn forward(
   message: [u8],
   send: fn(Host, Port, [u8]) -> NextHop.send,
 ) -> Outcome {
-  next = Hop.prepare(own_id, message) catch reason { return :dropped(reason) }
-  endpoint = hosts.get(next.host_id) else return :dropped(:unknown_host(next.host_id))
-  match send(endpoint.host, endpoint.port, next.message) {
-    :sent => :forwarded(next.host_id)
-    :failed => :dropped(:send_failed(next.host_id))
-    :timed_out | :canceled | :malformed => :unconfirmed(next.host_id)
+  step = Hop.prepare(own_id, message) catch reason { return :dropped(reason) }
+  match take step {
+    :arrived(arrived, payload) => :delivered(arrived, payload)
+    :onward(id, leaving) => {
+      endpoint = hosts.get(id) else return :dropped(:unknown_host(id))
+      match send(endpoint.host, endpoint.port, leaving) {
+        :sent => :forwarded(id)
+        :failed => :dropped(:send_failed(id))
+        :timed_out | :canceled | :malformed => :unconfirmed(id)
+      }
+    }
   }
 }

@@ -42,7 +42,6 @@ test "a message that's dropped isn't sent, and its reason is put in words" {
     ),
     (Header { ..good, budget: 0 }.encode([]), "the hop budget is zero"),
     (Header { ..good, pointer: 1 }.encode([]), "the current segment names host 2, not this relay"),
-    (header_via([1]).encode([]), "no segment follows the current one"),
     (header_via([1, 3]).encode([]), "host 3 isn't in the table"),
     (header_via([1, 0xffff_ffff]).encode([]), "host 4294967295 isn't in the table"),
   )
@@ -54,6 +53,25 @@ test "a message that's dropped isn't sent, and its reason is put in words" {
 test "a message with no budget is dropped at its destination too" {
   message: List<u8> = [1, 2, 1, 0, 0, 0, 0, 0, 1, 0, 0, 0, 0, 2, 0, 'h', 'i']
   expect forward(2, lab_hosts(), message, NextHop.send) == :dropped(:budget_spent)
+  expect NextHop.send never called
+}
+
+test "with any budget left, the destination is handed the message, and sends nothing" {
+  message: List<u8> = [1, 2, 1, 1, 0, 0, 0, 0, 1, 0, 0, 0, 0, 2, 0, 'h', 'i']
+  expect forward(2, lab_hosts(), message, NextHop.send)
+    == :delivered(Header { ..header_via([1, 2]), pointer: 1, budget: 1 }, copy "hi".bytes)
+  expect NextHop.send never called
+}
+
+test "a delivery needs no table, and the last segment's rule only marks it" {
+  arrived = Header {
+    segments: [Segment { host_id: 1 }, Segment { host_id: 2, marks: true, strips: true }],
+    pointer: 1,
+    budget: 5,
+  }
+
+  expect forward(2, HostTable(), arrived.encode("hi"), NextHop.send)
+    == :delivered(Header { ..arrived, is_marked: true }, copy "hi".bytes)
   expect NextHop.send never called
 }
 

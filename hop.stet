@@ -1,12 +1,11 @@
 // One hop: what a relay makes of a message, before it sends anything.
 
-import ./header { Header, HostId, Malformed, is_well_formed }
+import ./header { Header, HostId, Malformed, is_encoding, is_well_formed }
 
 pub type DropReason =
   | malformed(Malformed)
-  | pointer_past_end  // The pointer arrived at or past the end of the list.
+  | pointer_past_end    // The pointer arrived at or past the end of the list.
   | wrong_host(HostId)  // The current segment names this host, which isn't the relay.
-  | end_of_route  // The current segment is the last, so advancing would reach the end of the list.
   | budget_spent
   | unknown_host(HostId)  // The table has no entry for the next segment's host.
   | send_failed(HostId)
@@ -17,7 +16,6 @@ DropReason is Shown {
       :malformed(problem) => "{problem}"
       :pointer_past_end => "the pointer is at or past the end of the segment list"
       :wrong_host(id) => "the current segment names host {id}, not this relay"
-      :end_of_route => "no segment follows the current one"
       :budget_spent => "the hop budget is zero"
       :unknown_host(id) => "host {id} isn't in the table"
       :send_failed(id) => "the message couldn't be sent to host {id}"
@@ -25,33 +23,36 @@ DropReason is Shown {
   }
 }
 
-// A rewritten message, and the host that it's for.
-pub data Hop { host_id: HostId, message: List<u8> }
+pub type Hop =
+  | onward(host_id: HostId, message: List<u8>)  // A rewritten message, and the host that it's for.
+  | arrived(header: Header, payload: List<u8>)  // This relay is the destination.
 
-// Checks the header, applies the current segment's rule, advances the pointer and spends one hop.
+// Checks the header, and applies the current segment's rule. Unless that segment is the last, it
+// then advances the pointer and spends one hop.
 pub fn Hop.prepare(own_id: HostId, message: [u8]) -> Hop fails DropReason {
-  claim succeeds == (is_for(own_id, message) and can_advance(message))
-  claim if succeeds { result.host_id == next_host_id(message) }
-  claim if succeeds { is_rewrite(message, result.message) }
+  claim succeeds == (is_for(own_id, message) and message[3] > 0)
+  claim if succeeds {
+    match result {
+      :onward(id, leaving) =>
+        can_advance(message) and id == next_host_id(message) and is_rewrite(message, leaving)
+      :arrived(header, payload) => can_deliver(message) and is_delivery(message, header, payload)
+    }
+  }
 
-  (arrived, payload) = Header.decode(message) catch problem { fail :malformed(problem) }
-  leaving = advance(own_id, arrived)
-  Hop { host_id: leaving.segments[leaving.pointer].host_id, message: leaving.encode(payload) }
-}
-
-fn advance(own_id: HostId, take arrived: Header) -> Header fails DropReason {
-  current = arrived.segments.get(arrived.pointer) else fail :pointer_past_end
+  (decoded, payload) = Header.decode(message) catch problem { fail :malformed(problem) }
+  current = decoded.segments.get(decoded.pointer) else fail :pointer_past_end
   if current.host_id != own_id { fail :wrong_host(current.host_id) }
-  if arrived.budget == 0 { fail :budget_spent }
-  next = Int(arrived.pointer) + 1
-  if next == arrived.segments.size { fail :end_of_route }
+  if decoded.budget == 0 { fail :budget_spent }
 
-  var leaving = arrived
-  if current.marks { leaving.is_marked = true }
-  if current.strips { leaving.segments.truncate(next + 1) }
-  leaving.pointer = u8(next)
-  leaving.budget -= 1
-  leaving
+  var header = decoded
+  if current.marks { header.is_marked = true }
+  next = Int(header.pointer) + 1
+  if next == header.segments.size { return :arrived(header, payload) }
+
+  if current.strips { header.segments.truncate(next + 1) }
+  header.pointer = u8(next)
+  header.budget -= 1
+  :onward(header.segments[next].host_id, header.encode(payload))
 }
 
 // One hop again, for claims, in terms of the bytes that arrive and leave. Byte 1 is the number of
@@ -66,6 +67,10 @@ pub spec fn is_for(id: HostId, message: [u8]) -> Bool {
 
 pub spec fn can_advance(message: [u8]) -> Bool {
   is_well_formed(message) and Int(message[2]) + 1 < message[1] and message[3] > 0
+}
+
+pub spec fn can_deliver(message: [u8]) -> Bool {
+  is_well_formed(message) and Int(message[2]) + 1 == message[1] and message[3] > 0
 }
 
 pub spec fn next_host_id(message: [u8]) -> HostId {
@@ -89,4 +94,13 @@ pub spec fn is_rewrite(arrived: [u8], leaving: [u8]) -> Bool {
     and leaving[4] == (if rule is 1 | 3 { 1 } else { arrived[4] })
     and leaving[5..end] == arrived[5..end]
     and leaving[end..] == arrived[5 + 5 * Int(arrived[1])..]
+}
+
+// This settles all that's handed over: it's what arrived, but for the last segment's mark.
+pub spec fn is_delivery(arrived: [u8], header: Header, payload: [u8]) -> Bool {
+  require can_deliver(arrived)
+
+  rule = arrived[9 + 5 * Int(arrived[2])]
+  header.is_marked == (arrived[4] == 1 or rule is 1 | 3)
+    and is_encoding(arrived, Header { ..header, is_marked: arrived[4] == 1 }, payload)
 }

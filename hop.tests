@@ -6,14 +6,14 @@ fn route_of(size: u8) -> Header {
 }
 
 fn after_hop(arrived: Header) -> Header {
-  hop = Hop.prepare(arrived.segments[arrived.pointer].host_id, arrived.encode([]))
-  Header.decode(hop.message).0
+  own_id = arrived.segments[arrived.pointer].host_id
+  :onward(_, leaving) = Hop.prepare(own_id, arrived.encode([])) else panic("it wasn't sent on")
+  Header.decode(leaving).0
 }
 
 test "a hop, worked by hand" {
-  hop = Hop.prepare(7, [1, 3, 0, 9, 0, 0, 0, 0, 7, 3, 0, 0, 1, 2, 1, 0, 0, 0, 9, 0, 'h', 'i'])
-  expect hop.host_id == 258
-  expect hop.message == [1, 2, 1, 8, 1, 0, 0, 0, 7, 3, 0, 0, 1, 2, 1, 'h', 'i']
+  expect Hop.prepare(7, [1, 3, 0, 9, 0, 0, 0, 0, 7, 3, 0, 0, 1, 2, 1, 0, 0, 0, 9, 0, 'h', 'i'])
+    == :onward(258, [1, 2, 1, 8, 1, 0, 0, 0, 7, 3, 0, 0, 1, 2, 1, 'h', 'i'])
 }
 
 test "with no rule, only the pointer and the budget change" {
@@ -47,10 +47,13 @@ test "a pointer at or past the end is dropped" {
   }
 }
 
-test "the last segment has no next host" {
+test "at the last segment a message has arrived, and only its mark can change" {
   size = each(u8(1), 2, 255)
-  arrived = Header { ..route_of(size), pointer: size - 1 }
-  expect Hop.prepare(HostId(size) + 9, arrived.encode([])) fails :end_of_route
+  marks = each(false, true)
+  var last = Header { ..route_of(size), pointer: size - 1, is_marked: each(false, true) }
+  last.segments[size - 1] = Segment { host_id: 7, marks, strips: each(false, true) }
+  expect Hop.prepare(7, last.encode([]))
+    == :arrived(Header { ..last, is_marked: last.is_marked or marks }, [])
 }
 
 test "the last of the budget pays for one hop, and no more" {
@@ -75,7 +78,6 @@ fn expected_words(reason: DropReason) -> Text {
     :malformed(:unknown_rule(segment)) => "segment {segment} has unknown rule bits"
     :pointer_past_end => "the pointer is at or past the end of the segment list"
     :wrong_host(id) => "the current segment names host {id}, not this relay"
-    :end_of_route => "no segment follows the current one"
     :budget_spent => "the hop budget is zero"
     :unknown_host(id) => "host {id} isn't in the table"
     :send_failed(id) => "the message couldn't be sent to host {id}"

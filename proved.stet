@@ -1,7 +1,7 @@
 // Laws that span several calls. This file has no "pub module" line, so users can't import it.
 import ./forwarder { HostId, HostTable, NextHop, Outcome }
 import ./header { Header, is_first_problem, is_well_formed }
-import ./hop { can_advance, is_for, is_rewrite, next_host_id }
+import ./hop { can_advance, can_deliver, is_delivery, is_for, is_rewrite, next_host_id }
 
 pub fn reencodes_to_same_bytes(message: [u8]) -> Bool {
   claim result
@@ -66,16 +66,23 @@ pub fn relay(own_id: HostId, hosts: HostTable, message: [u8]) -> Outcome {
   // Nor is a message with no budget, wherever it is on its route.
   claim if is_ours { (result is :dropped(:budget_spent)) == (message[3] == 0) }
 
+  // It delivers exactly the messages that end here, and hands over just the bytes after the header.
+  claim (result is :delivered(_, _)) == (is_ours and can_deliver(message))
+  claim if result is :delivered(_, payload) {
+    NextHop.send never called and payload == message[5 + 5 * Int(message[1])..]
+  }
+
   // The outcome is true. No two reasons fit the same call, so this also settles which comes first.
   claim (result is :forwarded(_)) == (NextHop.send returned :sent)
-  claim (result is :dropped(_)) == (NextHop.send never called or NextHop.send returned :failed)
+  claim (result is :dropped(_) | :delivered(_, _))
+    == (NextHop.send never called or NextHop.send returned :failed)
   claim match result {
     :forwarded(id) | :unconfirmed(id) => can_advance(message) and id == next_host_id(message)
+    :delivered(header, payload) => can_deliver(message) and is_delivery(message, header, payload)
     :dropped(:malformed(problem)) =>
       not is_well_formed(message) and is_first_problem(message, problem)
     :dropped(:pointer_past_end) => is_well_formed(message) and message[2] >= message[1]
     :dropped(:wrong_host(id)) => is_for(id, message) and id != own_id
-    :dropped(:end_of_route) => is_ours and Int(message[2]) + 1 == message[1] and message[3] > 0
     :dropped(:budget_spent) => is_ours and message[3] == 0
     :dropped(:unknown_host(id)) =>
       is_ours and can_advance(message) and id == next_host_id(message) and not hosts.has(id)

@@ -61,8 +61,7 @@ fn travel(hosts: HostTable, sockets: [net.Socket], header: Header) {
         Console.print("  host {here} forwards it to host {next}")
         here = next
       }
-      :dropped(:end_of_route) => {
-        (arrived, payload) = Header.decode(message)
+      :delivered(arrived, payload) => {
         mark = if arrived.is_marked { "marked" } else { "unmarked" }
         return Console.print("  host {here} reads \"{payload.utf8_lossy()}\", {mark}")
       }
@@ -96,6 +95,8 @@ fn main() {
     travel(hosts, sockets, with_rules)
     Console.print("With a budget of one hop:")
     travel(hosts, sockets, Header { ..plain, budget: 1 })
+    Console.print("With a budget that runs out at the destination:")
+    travel(hosts, sockets, Header { ..plain, budget: 3 })
     Console.print("With a pointer past the list:")
     travel(hosts, sockets, Header { ..plain, pointer: 4 })
     Console.print("Through a host that the socket can't send to:")

@@ -20,6 +20,11 @@ The same, but host 0 marks and host 2 strips:
 With a budget of one hop:
   host 0 forwards it to host 2
   host 2 drops it: the hop budget is zero
+With a budget that runs out at the destination:
+  host 0 forwards it to host 2
+  host 2 forwards it to host 1
+  host 1 forwards it to host 3
+  host 3 drops it: the hop budget is zero
 With a pointer past the list:
   host 0 drops it: the pointer is at or past the end of the segment list
 Through a host that the socket can't send to:

@@ -22,7 +22,8 @@ fn message_via(ids: [HostId], payload: [u8] = []) -> List<u8> {
 test "a message visits each host of its route, and stops at the last" {
   hosts = start_lab()
   journey = forwarder.follow(hosts, message_via([1, 3, 2, 1], "hello"), NextHop.send)
-  expect journey.reached == [3, 2, 1] and journey.ending == :dropped(:end_of_route)
+  expect journey.reached == [3, 2, 1]
+  expect journey.ending is :delivered(_, payload) and payload == "hello".bytes
   expect Header.decode(journey.message).1 == "hello".bytes
   expect NextHop.deliveries.map(delivery => delivery.to) == [hosts[3], hosts[2], hosts[1]]
 }
@@ -31,7 +32,7 @@ test "a route of n segments needs a budget of n" {
   hosts = start_lab()
   size = each(u8(1), 2, 3, 255)
   header = Header { segments: List.filled(size, Segment { host_id: 1 }), budget: size }
-  expect forwarder.follow(hosts, header.encode([]), NextHop.send).ending == :dropped(:end_of_route)
+  expect forwarder.follow(hosts, header.encode([]), NextHop.send).ending is :delivered(_, _)
 
   short = forwarder.follow(hosts, Header { ..header, budget: size - 1 }.encode([]), NextHop.send)
   expect short.reached.size == size - 1 and short.ending == :dropped(:budget_spent)
@@ -49,7 +50,7 @@ test "an entry that points at the wrong live host shows up in the deliveries" {
   var hosts = copy right
   hosts[3] = right[1]
   journey = forwarder.follow(hosts, message_via([1, 2, 3]), NextHop.send)
-  expect journey.reached == [2, 3] and journey.ending == :dropped(:end_of_route)
+  expect journey.reached == [2, 3] and journey.ending is :delivered(_, _)
   expect NextHop.deliveries.map(delivery => delivery.to) == [right[2], right[1]]
 }
 
@@ -99,9 +100,10 @@ test "the longest route ends, even though it goes round in circles" {
   ids = List.filled_by(255, i => HostId(1 + i % 3))
   payload = List.filled_by(65_536, i => u8(i % 251))
   journey = forwarder.follow(start_lab(), message_via(ids, payload), NextHop.send)
-  expect journey.reached == ids[1..] and journey.ending == :dropped(:end_of_route)
+  expect journey.reached == ids[1..]
 
   (header, delivered) = Header.decode(journey.message)
+  expect journey.ending == :delivered(header, payload)
   expect header.pointer == 254 and header.budget == 1 and delivered == payload
   expect NextHop.deliveries[253].message == journey.message
 }
@@ -139,7 +141,7 @@ test "whatever is lost or late, nothing arrives twice and every outcome is true"
     if journey.ending is :unconfirmed(id) {
       expect places == confirmed or places == confirmed + [hosts[id]]
     } else {
-      expect journey.ending == :dropped(:end_of_route)
+      expect journey.ending is :delivered(_, payload) and payload == payloads[i].bytes
       expect journey.reached == [2, 3] and places == confirmed
     }
   }
@@ -171,15 +173,14 @@ test "a journey agrees with a plain walk" (stops: Stops, budget: Small, payload:
   expect header
     == Header { segments: segments[..size], budget: budget - hops, pointer: hops, is_marked }
   expect delivered == payload
-  expect journey.ending == :dropped(
-    if size == 0 {
-      :pointer_past_end
+  expect journey.ending
+    == if size == 0 {
+      :dropped(:pointer_past_end)
     } else if hops == budget {
-      :budget_spent
+      :dropped(:budget_spent)
     } else if hops + 1 == size {
-      :end_of_route
+      :delivered(Header { ..header, is_marked: is_marked or stops[hops].marks }, payload)
     } else {
-      :unknown_host(4)
+      :dropped(:unknown_host(4))
     }
-  )
 }
