@@ -70,17 +70,17 @@ A message is `:delivered(header, payload)` when its current segment is the last 
 Headers aren't authenticated, so whoever can reach a relay can send to any host in its table.
 
 ## Testing a table offline
-`with forwarder` gives a test fake next hops. They take messages only where you `listen`, until you `take_down`, and keep them in `NextHop.deliveries`. They compare hosts as text, so spell each one as the table does. `follow` runs a message along its whole route, as if every relay had the same table. Check the deliveries as well as the journey: its ids come from the route, so it looks the same when an entry points at the wrong live host.
+`with forwarder` gives a test fake next hops. They take messages only where you `listen`, which says which host id is at an endpoint. That lasts until you `listen` there again or `take_down`. They compare hosts as text, so spell each one as the table does, and they keep every message that they took in `NextHop.deliveries`.
+
+`follow` runs a message along its whole route over those fakes, as if every relay had the same table. It starts at the relay that the current segment names, and after each send it goes on as the relay that listens at that endpoint. So an entry that points at the wrong live host ends the journey in `:dropped(:wrong_host(id))`.
 
 ```stet
 test "the table reaches the edge by way of the core" with forwarder {
-  core = Endpoint { host: "core.lab", port: 7000 }
-  edge = Endpoint { host: "edge.lab", port: 7000 }
-  for to in [core, edge] { NextHop.listen(to.host, to.port) }
+  NextHop.listen(2, "core.lab", 7000)
+  NextHop.listen(3, "edge.lab", 7000)
 
   journey = forwarder.follow(lab_hosts(), greeting(), NextHop.send)
-  expect journey.ending is :delivered(_, _)
-  expect NextHop.deliveries.map(delivery => delivery.to) == [core, edge]
+  expect journey.ending is :delivered(_, payload) and payload == "hello".bytes
 }
 ```
 

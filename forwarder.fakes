@@ -2,25 +2,26 @@
 
 pub data Delivery { to: Endpoint, message: List<u8> }
 
-// Only an endpoint that's listening takes a message, and at first none is. An entry in a table that
-// points at the wrong live host doesn't fail, and shows up only in `deliveries`.
+// Only an endpoint that's listening takes a message, and at first none is. `deliveries` has every
+// message that an endpoint took, whatever the relay there then made of it.
 pub shared type FakeNextHops {
-  listening: List<Endpoint> = [],
+  listeners: Map<Endpoint, HostId> = Map(),
   pub readonly deliveries: List<Delivery> = [],
 }
 
-pub fn FakeNextHops.listen(edit self, host: Host, port: Port) {
-  @listening.push_unique(Endpoint { host, port })
+// Puts the relay with this id at an endpoint, in place of any that was there.
+pub fn FakeNextHops.listen(edit self, id: HostId, host: Host, port: Port) {
+  @listeners[Endpoint { host, port }] = id
 }
 
 pub fn FakeNextHops.take_down(edit self, host: Host, port: Port) {
-  @listening.retain(endpoint => endpoint != Endpoint { host, port })
+  _ = @listeners.swap_remove(Endpoint { host, port })
 }
 
 pub FakeNextHops is NextHop {
   fn send(edit self, host: Host, port: Port, message: [u8]) -> NextHop.send {
     to = Endpoint { host, port }
-    if not @listening.has(to) { return :failed }
+    if not @listeners.has(to) { return :failed }
     @deliveries.push(Delivery { to, message })
     :sent
   }
@@ -34,8 +35,9 @@ pub data Journey {
   ending: Outcome,        // What that host made of it, which is `:delivered` at a destination.
 }
 
-// Follows a message from its current segment, as if every host were a relay with this table.
-// Pass `NextHop.send` as `send`, as for `forward`.
+// Follows a message from its current segment, as if every host were a relay with this table. After
+// each send, it goes on as the relay that listens at that endpoint, whichever id the table gave it.
+// So the fakes have to be the provider. Pass `NextHop.send` as `send`, as for `forward`.
 pub fn follow(
   hosts: HostTable,
   message: [u8],
@@ -54,9 +56,13 @@ pub fn follow(
     })
 
     :forwarded(id) = outcome else return Journey { reached, message: arrived, ending: outcome }
+
+    // If nobody listens there by now, no relay reads what was sent.
+    here = NextHop.listeners.get(hosts[id])
+      else return Journey { reached, message: arrived, ending: outcome }
+
     reached.push(id)
     arrived = sent
-    here = id
   }
 }
 

@@ -17,12 +17,12 @@ fn reachable() -> List<Endpoint> {
 
 test "listening opens just that host and port" {
   open = endpoints[each(0..4)]
-  NextHop.listen(open.host, open.port)
+  NextHop.listen(1, open.host, open.port)
   expect reachable() == [open]
 }
 
 test "taking down closes just that host and port, however often it was opened" {
-  for to in endpoints + endpoints { NextHop.listen(to.host, to.port) }
+  for to in endpoints + endpoints { NextHop.listen(1, to.host, to.port) }
   down = endpoints[each(0..4)]
   NextHop.take_down(down.host, down.port)
   expect reachable() == endpoints.filter(to => to != down)
@@ -36,7 +36,7 @@ test "the fakes agree with a switch for each endpoint" (steps: List<Step>) {
   for step in steps {
     match step {
       :listen(at) => {
-        NextHop.listen(endpoints[at].host, endpoints[at].port)
+        NextHop.listen(1, endpoints[at].host, endpoints[at].port)
         is_up[at] = true
       }
       :take_down(at) => {
@@ -56,7 +56,7 @@ test "the fakes agree with a switch for each endpoint" (steps: List<Step>) {
 
 test "a message that's sent twice is delivered twice" {
   to = endpoints[0]
-  NextHop.listen(to.host, to.port)
+  NextHop.listen(1, to.host, to.port)
   for _ in 0..2 { expect NextHop.send(to.host, to.port, "hi") == :sent }
   expect NextHop.deliveries == List.filled(2, Delivery { to, message: copy "hi".bytes })
 }

@@ -11,7 +11,7 @@ fn start_lab() -> HostTable {
     (HostId(3), Endpoint { host: "core.lab", port: 7001 }),
   ])
 
-  for _, endpoint in hosts { NextHop.listen(endpoint.host, endpoint.port) }
+  for id, endpoint in hosts { NextHop.listen(id, endpoint.host, endpoint.port) }
   hosts
 }
 
@@ -45,13 +45,41 @@ test "an entry that points where nothing listens shows up as a failed send" {
   expect journey.reached == [2] and journey.ending == :dropped(:send_failed(3))
 }
 
-test "an entry that points at the wrong live host shows up in the deliveries" {
+test "an entry that points at the wrong live host shows up as a drop there" {
   right = start_lab()
   var hosts = copy right
   hosts[3] = right[1]
   journey = forwarder.follow(hosts, message_via([1, 2, 3]), NextHop.send)
-  expect journey.reached == [2, 3] and journey.ending is :delivered(_, _)
+  expect journey.reached == [2, 3] and journey.ending == :dropped(:wrong_host(3))
   expect NextHop.deliveries.map(delivery => delivery.to) == [right[2], right[1]]
+}
+
+test "a journey goes on as the relay that was last put at an endpoint" {
+  hosts = start_lab()
+  message = message_via([1, 2])
+  NextHop.listen(9, hosts[2].host, hosts[2].port)
+  expect forwarder.follow(hosts, message, NextHop.send).ending == :dropped(:wrong_host(2))
+
+  NextHop.listen(2, hosts[2].host, hosts[2].port)
+  expect forwarder.follow(hosts, message, NextHop.send).ending is :delivered(_, _)
+}
+
+test "a relay can listen at several endpoints" {
+  var hosts = start_lab()
+  NextHop.listen(2, "spare.lab", 7000)
+  expect forwarder.follow(hosts, message_via([1, 2]), NextHop.send).ending is :delivered(_, _)
+
+  hosts[2] = Endpoint { host: "spare.lab", port: 7000 }
+  expect forwarder.follow(hosts, message_via([1, 2]), NextHop.send).ending is :delivered(_, _)
+}
+
+test "a send that's confirmed where nobody listens doesn't end in a delivery" {
+  hosts = start_lab()
+  NextHop.take_down(hosts[2].host, hosts[2].port)
+  NextHop.send.answer_next(:sent)
+  message = message_via([1, 2])
+  expect forwarder.follow(hosts, message, NextHop.send)
+    == Journey { reached: [], message, ending: :forwarded(2) }
 }
 
 test "a host that's down stops only the routes through it" {
