@@ -181,19 +181,32 @@ type Small = u8 where it <= 8
 data Stop { host: LabHost, marks: Bool, strips: Bool }
 type Stops = List<Stop> where it.size <= 255
 
-// The model walks the list once, as the sender would imagine it, and never writes a header.
-test "a journey agrees with a plain walk" (stops: Stops, budget: Small, payload: List<u8>) {
-  var reached = List<HostId>(), is_marked = false, size = stops.size
-  while reached.size + 1 < size and reached.size < budget and stops[reached.size + 1].host != 4 {
+// The model walks the list once, as the sender would imagine it, and never writes a header. The
+// relay `occupant` listens where the table puts host 3, so that entry is right only if it's 3.
+test "a journey agrees with a plain walk" (
+  stops: Stops,
+  budget: Small,
+  payload: List<u8>,
+  occupant: LabHost,
+) {
+  var reached = List<HostId>(), is_marked = false, size = stops.size, is_astray = false
+  while not is_astray
+      and reached.size + 1 < size
+      and reached.size < budget
+      and stops[reached.size + 1].host != 4 {
     here = stops[reached.size]
     if here.marks { is_marked = true }
     if here.strips { size = reached.size + 2 }
-    reached.push(stops[reached.size + 1].host)
+    next = stops[reached.size + 1].host
+    reached.push(next)
+    is_astray = next == 3 and occupant != 3
   }
 
+  hosts = start_lab()
+  NextHop.listen(occupant, hosts[3].host, hosts[3].port)
   segments =
     stops.map(stop => Segment { host_id: stop.host, marks: stop.marks, strips: stop.strips })
-  journey = forwarder.follow(start_lab(), Header { segments, budget }.encode(payload), NextHop.send)
+  journey = forwarder.follow(hosts, Header { segments, budget }.encode(payload), NextHop.send)
   expect journey.reached == reached
 
   hops = u8(reached.size)
@@ -204,6 +217,8 @@ test "a journey agrees with a plain walk" (stops: Stops, budget: Small, payload:
   expect journey.ending
     == if size == 0 {
       :dropped(:pointer_past_end)
+    } else if is_astray {
+      :dropped(:wrong_host(3))
     } else if hops == budget {
       :dropped(:budget_spent)
     } else if hops + 1 == size {
