@@ -33,7 +33,7 @@ UdpHops is NextHop {
   }
 }
 
-type Trouble = no_port | not_sent | nothing_arrived
+type Trouble = no_port | not_sent | nobody_there | nothing_arrived
 
 fn receive(socket: net.Socket) -> List<u8> {
   var message = List<u8>()
@@ -45,6 +45,13 @@ fn receive(socket: net.Socket) -> List<u8> {
 fn endpoint_of(socket: net.Socket) -> Endpoint {
   number = LocalPort.of_socket(socket) else fail Trouble.no_port
   Endpoint { host: loopback, port: net.Port.of(number) else fail Trouble.no_port }
+}
+
+// The host that's really at an endpoint, whatever a table says. Its id is its socket's index.
+fn host_at(sockets: [net.Socket], endpoint: Endpoint) -> HostId {
+  HostId(
+    sockets.find_where(socket => endpoint_of(socket) == endpoint) else fail Trouble.nobody_there
+  )
 }
 
 fn travel(hosts: HostTable, sockets: [net.Socket], header: Header) {
@@ -59,7 +66,7 @@ fn travel(hosts: HostTable, sockets: [net.Socket], header: Header) {
     match forwarder.forward(here, hosts, message, NextHop.send) {
       :forwarded(next) => {
         Console.print("  host {here} forwards it to host {next}")
-        here = next
+        here = host_at(sockets, hosts[next])
       }
       :delivered(arrived, payload) => {
         mark = if arrived.is_marked { "marked" } else { "unmarked" }
@@ -87,6 +94,9 @@ fn main() {
   with_rules.segments[1].strips = true
   var cut_off = copy plain
   cut_off.segments[2].host_id = 4
+  var swapped = copy hosts
+  swapped[2] = hosts[3]
+  swapped[3] = hosts[2]
 
   with NextHop = UdpHops { socket: net.listen_udp(loopback, 0) } {
     Console.print("A route through hosts 0, 2, 1 and 3:")
@@ -101,5 +111,7 @@ fn main() {
     travel(hosts, sockets, Header { ..plain, pointer: 4 })
     Console.print("Through a host that the socket can't send to:")
     travel(hosts, sockets, cut_off)
+    Console.print("With the table's entries for hosts 2 and 3 swapped:")
+    travel(swapped, sockets, plain)
   }
 }

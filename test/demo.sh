@@ -30,4 +30,7 @@ With a pointer past the list:
 Through a host that the socket can't send to:
   host 0 forwards it to host 2
   host 2 drops it: the message couldn't be sent to host 4
+With the table's entries for hosts 2 and 3 swapped:
+  host 0 forwards it to host 2
+  host 3 drops it: the current segment names host 2, not this relay
 END
