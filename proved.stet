@@ -40,7 +40,8 @@ pub fn relay(own_id: HostId, hosts: HostTable, message: [u8]) -> Outcome {
     == if is_ours and can_advance(message) and hosts.has(next_host_id(message)) { 1 } else { 0 }
 
   claim before NextHop.send(host, port, leaving) {
-    can_advance(message)
+    is_ours
+      and can_advance(message)
       and hosts.get(next_host_id(message)) is some(endpoint)
       and endpoint.host == host
       and endpoint.port == port
