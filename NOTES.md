@@ -23,3 +23,5 @@ None.
 - A segment keeps its rule bits after they've been applied, and nothing clears a mark.
 - An unknown rule bit in any segment makes the header malformed, even if that segment isn't the current one.
 - A send is never tried again, since a message that did arrive would then be doubled.
+- A journey's `reached` has the ids that the route names, even where another relay took the message.
+- If a send of a journey is confirmed but nobody listens at that endpoint, the journey ends at the sender, as `:forwarded`.

@@ -96,11 +96,12 @@ test "the table reaches the edge by way of the core" with forwarder {
 | The rest | The payload |
 
 ## What's proved
-These hold for each call of `forward` with `NextHop.send`, whatever the message and the table (proved.stet). They assume that your provider makes no calls of `NextHop.send` itself.
-- A message is sent exactly once if its header is well formed, it has a next segment, its budget isn't zero and the next host is in the table. Otherwise nothing is sent. So a pointer at or past the end always drops it.
+These hold for each call of `forward` with `NextHop.send`, whatever the message, the table and the relay's id (proved.stet). They assume that your provider makes no calls of `NextHop.send` itself.
+- A message is sent exactly once if its header is well formed, its current segment names this relay, it has a next segment, its budget isn't zero and the next host is in the table. Otherwise nothing is sent. So a pointer at or past the end always drops it, and so does a current segment that names another host.
 - It's sent to the host and port that the table gives for the next segment.
 - What's sent is what arrived, with the pointer one higher, the budget one lower, and the current segment's mark and strip applied. The payload and all other bytes are unchanged, and the header is still well formed.
-- The outcome agrees with what the provider answered, and the reason for a drop is true of the message. So is the `why` of a malformed header, with the version, flags or segment that it names. If several reasons are true, it's the first in the order that NOTES.md gives.
+- A message is delivered exactly when its header is well formed, its current segment is the last and names this relay, and its budget isn't zero. Nothing is sent then. The payload is the bytes that followed the header, and the header is the one that arrived, with the last segment's mark applied.
+- The outcome agrees with what the provider answered, and the reason for a drop is true of the message, as is any host id that it gives. So is the `why` of a malformed header, with the version, flags or segment that it names. If several reasons are true, it's the first in the order that NOTES.md gives.
 - Decoding accepts exactly the well-formed headers, and encoding one again gives back the same bytes. Decoding also undoes encoding, and it refuses a header with the same `why` as a relay does.
 - No message makes a relay panic, short of running out of memory, or loop forever. That doesn't cover your provider, which may do either.
 
