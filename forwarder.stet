@@ -19,6 +19,7 @@ import ./hop { Hop }
 pub type HostId = header.HostId
 pub type Segment = header.Segment
 pub type Route = header.Route
+pub type Kind = header.Kind
 pub type Header = header.Header
 pub type Malformed = header.Malformed
 pub type DropReason = hop.DropReason

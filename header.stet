@@ -4,7 +4,7 @@
 //   1 byte   the number of segments
 //   1 byte   the pointer, which is the index of the current segment
 //   1 byte   the hop budget
-//   1 byte   flags: 1 if the message is marked
+//   1 byte   flags: 1 if the message is marked, plus 2 if it asks for a notice or 4 if it is one
 //   5 bytes  for each segment: a big-endian host id of 4 bytes, and then the rule bits, which are
 //            1 to mark and 2 to strip
 //   the rest the payload
@@ -15,6 +15,8 @@ const segment_size = 5
 const max_segments = 255
 
 const marked_flag: u8 = 1
+const asks_flag: u8 = 2
+const notice_flag: u8 = 4
 const mark_bit: u8 = 1
 const strip_bit: u8 = 2
 
@@ -29,7 +31,19 @@ pub data Segment {
 
 pub type Route = List<Segment> where it.size <= max_segments
 
-pub data Header { segments: Route, budget: u8, pointer: u8 = 0, is_marked: Bool = false }
+// A notice can't ask for a notice, or two relays could go on reporting each other's drops.
+pub type Kind =
+  | plain
+  | asks_for_notice  // The sender wants to hear if it's dropped.
+  | notice           // It reports that another message was dropped.
+
+pub data Header {
+  segments: Route,
+  budget: u8,
+  pointer: u8 = 0,
+  is_marked: Bool = false,
+  kind: Kind = :plain,
+}
 
 // Why bytes aren't a message. Unknown bits are refused because a Header has no place for them, so
 // they would be lost when it's encoded again.
@@ -62,7 +76,7 @@ pub fn Header.decode(message: [u8]) -> (Header, [u8]) fails Malformed {
   if first != version { fail :unknown_version(first) }
 
   [_, count, pointer, budget, flags, ..] = message else fail :truncated
-  if flags > marked_flag { fail :unknown_flags(flags) }
+  kind = kind_of(flags) else fail :unknown_flags(flags)
   end = fixed_size + segment_size * Int(count)
   if message.size < end { fail :truncated }
 
@@ -79,7 +93,16 @@ pub fn Header.decode(message: [u8]) -> (Header, [u8]) fails Malformed {
     })
   }
 
-  (Header { segments, budget, pointer, is_marked: flags == marked_flag }, message[end..])
+  (Header { segments, budget, pointer, is_marked: flags & marked_flag != 0, kind }, message[end..])
+}
+
+fn kind_of(flags: u8) -> Kind? {
+  match flags & ~marked_flag {
+    0 => :plain
+    header.asks_flag => :asks_for_notice
+    header.notice_flag => :notice
+    else => none
+  }
 }
 
 // Returns the message that has this header and this payload.
@@ -88,8 +111,7 @@ pub fn Header.encode(self, payload: [u8]) -> List<u8> {
 
   var message = List<u8>()
   message.reserve(fixed_size + segment_size * @segments.size + payload.size)
-  flags = if @is_marked { marked_flag } else { 0 }
-  message.extend([version, u8(@segments.size), @pointer, @budget, flags])
+  message.extend([version, u8(@segments.size), @pointer, @budget, @flags()])
   for segment in @segments {
     message.put_be32(segment.host_id)
     message.push(segment.rule_bits())
@@ -97,6 +119,16 @@ pub fn Header.encode(self, payload: [u8]) -> List<u8> {
 
   message.extend(payload)
   message
+}
+
+fn Header.flags(self) -> u8 {
+  kind_flag: u8 = match @kind {
+    :plain => 0
+    :asks_for_notice => asks_flag
+    :notice => notice_flag
+  }
+
+  kind_flag | (if @is_marked { marked_flag } else { 0 })
 }
 
 fn Segment.rule_bits(self) -> u8 {
@@ -108,7 +140,7 @@ fn Segment.rule_bits(self) -> u8 {
 pub spec fn is_well_formed(message: [u8]) -> Bool {
   message.size >= 5
     and message[0] == 1
-    and message[4] <= 1
+    and message[4] <= 5
     and message.size >= 5 + 5 * Int(message[1])
     and every i in 0..Int(message[1]) { message[9 + 5 * i] <= 3 }
 }
@@ -121,7 +153,7 @@ pub spec fn is_first_problem(message: [u8], problem: Malformed) -> Bool {
   }
 
   if message.size < 5 { return problem is :truncated }
-  if message[4] > 1 {
+  if message[4] > 5 {
     return problem is :unknown_flags(flags) and flags == message[4]
   }
 
@@ -138,7 +170,10 @@ pub spec fn is_encoding(message: [u8], header: Header, payload: [u8]) -> Bool {
     and message[1] == header.segments.size
     and message[2] == header.pointer
     and message[3] == header.budget
-    and message[4] == (if header.is_marked { 1 } else { 0 })
+    and message[4]
+      == (if header.is_marked { 1 } else { 0 })
+        + (if header.kind is :asks_for_notice { 2 } else { 0 })
+        + (if header.kind is :notice { 4 } else { 0 })
     and (every i, segment in header.segments { has_segment(message, i, segment) })
     and message[5 + 5 * header.segments.size..] == payload
 }

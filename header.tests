@@ -20,6 +20,22 @@ test "the format, worked by hand" {
   expect Header { segments: [], budget: 0 }.encode([]) == [1, 0, 0, 0, 0]
 }
 
+test "a message may ask for a notice or be one, marked or not, but not both" {
+  (flags, kind, is_marked) = each(
+    (u8(0), Kind.plain, false),
+    (u8(1), Kind.plain, true),
+    (u8(2), Kind.asks_for_notice, false),
+    (u8(3), Kind.asks_for_notice, true),
+    (u8(4), Kind.notice, false),
+    (u8(5), Kind.notice, true),
+  )
+
+  header = Header { segments: [], budget: 0, is_marked, kind }
+  expect header.encode([]) == [1, 0, 0, 0, flags]
+  expect Header.decode([1, 0, 0, 0, flags]).0 == header
+  expect Header.decode([1, 0, 0, 0, flags | 6]) fails :unknown_flags(both) and both == flags | 6
+}
+
 test "a header that's cut short anywhere is refused" {
   expect Header.decode(sample[..each(0..15)]) fails :truncated
 }
@@ -27,7 +43,7 @@ test "a header that's cut short anywhere is refused" {
 test "an unknown version, flag or rule bit is refused" {
   expect Header.decode(sample_with(0, 0)) fails :unknown_version(0)
   expect Header.decode([2]) fails :unknown_version(2)
-  expect Header.decode(sample_with(4, 2)) fails :unknown_flags(2)
+  expect Header.decode(sample_with(4, 8)) fails :unknown_flags(8)
   expect Header.decode(sample_with(9, 4)) fails :unknown_rule(0)
   expect Header.decode(sample_with(14, 0x81)) fails :unknown_rule(1)
 }
@@ -35,6 +51,9 @@ test "an unknown version, flag or rule bit is refused" {
 test "an unknown version or flag is reported as the whole byte" {
   for byte in 2..=255 {
     expect Header.decode(sample_with(0, u8(byte))) fails :unknown_version(number) and number == byte
+  }
+
+  for byte in 6..=255 {
     expect Header.decode(sample_with(4, u8(byte))) fails :unknown_flags(flags) and flags == byte
   }
 }

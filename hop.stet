@@ -91,7 +91,8 @@ pub spec fn is_rewrite(arrived: [u8], leaving: [u8]) -> Bool {
     and leaving[1] == count
     and leaving[2] == Int(arrived[2]) + 1
     and leaving[3] == Int(arrived[3]) - 1
-    and leaving[4] == (if rule is 1 | 3 { 1 } else { arrived[4] })
+    and leaving[4]
+      == Int(arrived[4]) + (if rule is 1 | 3 and arrived[4] is 0 | 2 | 4 { 1 } else { 0 })
     and leaving[5..end] == arrived[5..end]
     and leaving[end..] == arrived[5 + 5 * Int(arrived[1])..]
 }
@@ -101,6 +102,7 @@ pub spec fn is_delivery(arrived: [u8], header: Header, payload: [u8]) -> Bool {
   require can_deliver(arrived)
 
   rule = arrived[9 + 5 * Int(arrived[2])]
-  header.is_marked == (arrived[4] == 1 or rule is 1 | 3)
-    and is_encoding(arrived, Header { ..header, is_marked: arrived[4] == 1 }, payload)
+  was_marked = arrived[4] is 1 | 3 | 5
+  header.is_marked == (was_marked or rule is 1 | 3)
+    and is_encoding(arrived, Header { ..header, is_marked: was_marked }, payload)
 }

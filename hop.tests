@@ -1,4 +1,4 @@
-import ./header { Segment }
+import ./header { Kind, Segment }
 
 // A route through the hosts 10, 11, 12 and so on, with no rules.
 fn route_of(size: u8) -> Header {
@@ -17,7 +17,7 @@ test "a hop, worked by hand" {
 }
 
 test "with no rule, only the pointer and the budget change" {
-  arrived = Header { ..route_of(3), is_marked: each(false, true) }
+  arrived = Header { ..route_of(3), is_marked: each(false, true), kind: each(Kind.all) }
   expect after_hop(arrived) == Header { ..arrived, pointer: 1, budget: 7 }
 }
 
@@ -28,7 +28,7 @@ test "only the current segment's rule is applied" {
 }
 
 test "marking sets the mark, whether or not it was set" {
-  var arrived = Header { ..route_of(3), is_marked: each(false, true) }
+  var arrived = Header { ..route_of(3), is_marked: each(false, true), kind: each(Kind.all) }
   arrived.segments[0].marks = true
   expect after_hop(arrived) == Header { ..arrived, pointer: 1, budget: 7, is_marked: true }
 }
@@ -63,7 +63,7 @@ test "the last of the budget pays for one hop, and no more" {
 }
 
 test "the header's form is checked first, then the pointer, then the host, then the budget" {
-  expect Hop.prepare(7, [1, 0, 0, 0, 2]) fails :malformed(:unknown_flags(2))
+  expect Hop.prepare(7, [1, 0, 0, 0, 6]) fails :malformed(:unknown_flags(6))
   expect Hop.prepare(7, [1, 0, 0, 0, 0]) fails :pointer_past_end
   expect Hop.prepare(8, [1, 1, 0, 0, 0, 0, 0, 0, 7, 0]) fails :wrong_host(7)
   expect Hop.prepare(7, [1, 1, 0, 0, 0, 0, 0, 0, 7, 0]) fails :budget_spent
