@@ -135,6 +135,28 @@ fn Segment.rule_bits(self) -> u8 {
   (if @marks { mark_bit } else { 0 }) | (if @strips { strip_bit } else { 0 })
 }
 
+// The header that leads from the current segment back to the first. To reply to a delivered
+// message, encode this with a payload, and pass that to `forward`. The rules are left out, since a
+// strip would have the wrong host read the reply. It's none if the pointer is at or past the end.
+pub fn Header.way_back(self) -> Header? {
+  claim (result is none) == (@pointer >= @segments.size)
+  claim if result is some(back) {
+    back.segments.size == Int(@pointer) + 1
+      and (every i, segment in back.segments {
+        segment == Segment { host_id: @segments[Int(@pointer) - i].host_id }
+      })
+      and back.pointer == 0
+      and back.budget == back.segments.size
+      and not back.is_marked
+      and back.kind is :plain
+  }
+
+  if @pointer >= @segments.size { return none }
+  count = @pointer + 1
+  segments = List.filled_by(count, i => Segment { host_id: @segments[@pointer - i].host_id })
+  Header { segments, budget: count }
+}
+
 // The format again, for claims. Its numbers are written out, so that it shares none with the code.
 
 pub spec fn is_well_formed(message: [u8]) -> Bool {

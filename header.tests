@@ -95,3 +95,30 @@ test "a route has at most 255 segments" {
   header = Header { segments: List.filled(255, Segment { host_id: 1 }), budget: 1 }
   expect Header.decode(header.encode([])).0 == header
 }
+
+test "the way back starts at the current segment, and keeps nothing but the hosts" {
+  header = Header {
+    segments: [7, 8, 9].map(id => Segment { host_id: HostId(id), marks: true, strips: true }),
+    budget: 0,
+    pointer: 1,
+    is_marked: true,
+    kind: each(Kind.all),
+  }
+
+  expect header.way_back()
+    == Header { segments: [Segment { host_id: 8 }, Segment { host_id: 7 }], budget: 2 }
+}
+
+test "there's a way back from each segment of a route, and none from past its end" {
+  size = each(0, 1, 3, 255)
+  segments = List.filled_by(size, i => Segment { host_id: HostId(i) })
+  for pointer in 0..=255 {
+    back = Header { segments, budget: 8, pointer: u8(pointer) }.way_back()
+    if pointer < size {
+      expect back
+        == Header { segments: segments[..pointer + 1].reversed(), budget: u8(pointer + 1) }
+    } else {
+      expect back is none
+    }
+  }
+}
