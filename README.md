@@ -43,6 +43,7 @@ fn main() {
     match forwarder.forward(own_id, lab_hosts(), greeting(), NextHop.send) {
       :forwarded(id) => Console.print("forwarded to host {id}")
       :delivered(_, payload) => Console.print("read {payload.utf8_lossy()}")
+      :notice(notice) => Console.print("host {notice.dropped_by} dropped a message")
       :dropped(reason) => Console.print("dropped: {reason}")
       :unconfirmed(id) => Console.print("host {id} may not have got it")
     }

@@ -3,6 +3,7 @@
 //     match forwarder.forward(own_id, hosts, message, NextHop.send) {
 //       :forwarded(_) => {}
 //       :delivered(_, payload) => Console.print(payload.utf8_lossy())
+//       :notice(notice) => Log.line("host {notice.dropped_by} dropped a message")
 //       :dropped(reason) => Log.line("dropped: {reason}")
 //       :unconfirmed(id) => Log.line("host {id} may not have got a message")
 //     }
@@ -15,6 +16,7 @@ must not panic
 import net { Host, Port }
 import ./header
 import ./hop { Hop }
+import ./notice
 
 pub type HostId = header.HostId
 pub type Segment = header.Segment
@@ -23,6 +25,8 @@ pub type Kind = header.Kind
 pub type Header = header.Header
 pub type Malformed = header.Malformed
 pub type DropReason = hop.DropReason
+pub type Notice = notice.Notice
+pub type NoticeReason = notice.NoticeReason
 
 pub data Endpoint { host: Host, port: Port }
 
@@ -39,6 +43,7 @@ pub port NextHop {
 pub type Outcome =
   | forwarded(HostId)
   | delivered(header: Header, payload: List<u8>)  // This relay is the destination.
+  | notice(Notice)  // This relay is the destination of a notice, which is never a delivery.
   | dropped(DropReason)
   | unconfirmed(HostId)  // The send timed out or broke off, so the host may or may not have it.
 
@@ -57,6 +62,7 @@ pub fn forward(
   step = Hop.prepare(own_id, message) catch reason { return :dropped(reason) }
   match take step {
     :arrived(arrived, payload) => :delivered(arrived, payload)
+    :notice(said) => :notice(said)
     :onward(id, leaving) => {
       endpoint = hosts.get(id) else return :dropped(:unknown_host(id))
       match send(endpoint.host, endpoint.port, leaving) {

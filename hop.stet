@@ -1,6 +1,7 @@
 // One hop: what a relay makes of a message, before it sends anything.
 
 import ./header { Header, HostId, Malformed, is_encoding, is_well_formed }
+import ./notice { Notice, is_readable, read_notice, says }
 
 pub type DropReason =
   | malformed(Malformed)
@@ -9,6 +10,7 @@ pub type DropReason =
   | budget_spent
   | unknown_host(HostId)  // The table has no entry for the next segment's host.
   | send_failed(HostId)
+  | unreadable_notice  // A notice ends here, and it's too short or has an unknown reason.
 
 DropReason is Shown {
   fn text(self) -> Text {
@@ -19,6 +21,7 @@ DropReason is Shown {
       :budget_spent => "the hop budget is zero"
       :unknown_host(id) => "host {id} isn't in the table"
       :send_failed(id) => "the message couldn't be sent to host {id}"
+      :unreadable_notice => "the notice is cut short or has an unknown reason"
     }
   }
 }
@@ -26,16 +29,18 @@ DropReason is Shown {
 pub type Hop =
   | onward(host_id: HostId, message: List<u8>)  // A rewritten message, and the host that it's for.
   | arrived(header: Header, payload: List<u8>)  // This relay is the destination.
+  | notice(Notice)                              // This relay is the destination of a notice.
 
 // Checks the header, and applies the current segment's rule. Unless that segment is the last, it
 // then advances the pointer and spends one hop.
 pub fn Hop.prepare(own_id: HostId, message: [u8]) -> Hop fails DropReason {
-  claim succeeds == (is_for(own_id, message) and message[3] > 0)
+  claim succeeds == (is_for(own_id, message) and message[3] > 0 and not is_unreadable(message))
   claim if succeeds {
     match result {
       :onward(id, leaving) =>
         can_advance(message) and id == next_host_id(message) and is_rewrite(message, leaving)
       :arrived(header, payload) => can_deliver(message) and is_delivery(message, header, payload)
+      :notice(notice) => is_reading(message, notice)
     }
   }
 
@@ -47,7 +52,10 @@ pub fn Hop.prepare(own_id: HostId, message: [u8]) -> Hop fails DropReason {
   var header = decoded
   if current.marks { header.is_marked = true }
   next = Int(header.pointer) + 1
-  if next == header.segments.size { return :arrived(header, payload) }
+  if next == header.segments.size {
+    if header.kind is not :notice { return :arrived(header, payload) }
+    return :notice(read_notice(header.segments[0].host_id, payload) else fail :unreadable_notice)
+  }
 
   if current.strips { header.segments.truncate(next + 1) }
   header.pointer = u8(next)
@@ -69,8 +77,30 @@ pub spec fn can_advance(message: [u8]) -> Bool {
   is_well_formed(message) and Int(message[2]) + 1 < message[1] and message[3] > 0
 }
 
-pub spec fn can_deliver(message: [u8]) -> Bool {
+pub spec fn can_end(message: [u8]) -> Bool {
   is_well_formed(message) and Int(message[2]) + 1 == message[1] and message[3] > 0
+}
+
+pub spec fn is_notice(message: [u8]) -> Bool { is_well_formed(message) and message[4] is 4 | 5 }
+
+pub spec fn can_deliver(message: [u8]) -> Bool { can_end(message) and not is_notice(message) }
+
+pub spec fn payload_of(message: [u8]) -> [u8] {
+  require is_well_formed(message)
+
+  message[5 + 5 * Int(message[1])..]
+}
+
+pub spec fn is_unreadable(message: [u8]) -> Bool {
+  can_end(message) and is_notice(message) and not is_readable(payload_of(message))
+}
+
+// This settles all that a relay learns from a notice.
+pub spec fn is_reading(message: [u8], notice: Notice) -> Bool {
+  can_end(message)
+    and is_notice(message)
+    and notice.dropped_by == message.load_be32(5)
+    and says(payload_of(message), notice)
 }
 
 pub spec fn next_host_id(message: [u8]) -> HostId {

@@ -81,6 +81,7 @@ fn expected_words(reason: DropReason) -> Text {
     :budget_spent => "the hop budget is zero"
     :unknown_host(id) => "host {id} isn't in the table"
     :send_failed(id) => "the message couldn't be sent to host {id}"
+    :unreadable_notice => "the notice is cut short or has an unknown reason"
   }
 }
 

@@ -1,7 +1,10 @@
 // Laws that span several calls. This file has no "pub module" line, so users can't import it.
 import ./forwarder { HostId, HostTable, NextHop, Outcome }
 import ./header { Header, is_first_problem, is_well_formed }
-import ./hop { can_advance, can_deliver, is_delivery, is_for, is_rewrite, next_host_id }
+import ./hop {
+  can_advance, can_deliver, is_delivery, is_for, is_reading, is_rewrite, is_unreadable,
+  next_host_id,
+}
 
 pub fn reencodes_to_same_bytes(message: [u8]) -> Bool {
   claim result
@@ -75,11 +78,12 @@ pub fn relay(own_id: HostId, hosts: HostTable, message: [u8]) -> Outcome {
 
   // The outcome is true. No two reasons fit the same call, so this also settles which comes first.
   claim (result is :forwarded(_)) == (NextHop.send returned :sent)
-  claim (result is :dropped(_) | :delivered(_, _))
+  claim (result is :dropped(_) | :delivered(_, _) | :notice(_))
     == (NextHop.send never called or NextHop.send returned :failed)
   claim match result {
     :forwarded(id) | :unconfirmed(id) => can_advance(message) and id == next_host_id(message)
     :delivered(header, payload) => can_deliver(message) and is_delivery(message, header, payload)
+    :notice(notice) => is_ours and is_reading(message, notice)
     :dropped(:malformed(problem)) =>
       not is_well_formed(message) and is_first_problem(message, problem)
     :dropped(:pointer_past_end) => is_well_formed(message) and message[2] >= message[1]
@@ -89,6 +93,7 @@ pub fn relay(own_id: HostId, hosts: HostTable, message: [u8]) -> Outcome {
       is_ours and can_advance(message) and id == next_host_id(message) and not hosts.has(id)
     :dropped(:send_failed(id)) =>
       NextHop.send returned :failed and can_advance(message) and id == next_host_id(message)
+    :dropped(:unreadable_notice) => is_ours and is_unreadable(message)
   }
 
   forwarder.forward(own_id, hosts, message, NextHop.send)

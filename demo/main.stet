@@ -72,6 +72,14 @@ fn travel(hosts: HostTable, sockets: [net.Socket], header: Header) {
         mark = if arrived.is_marked { "marked" } else { "unmarked" }
         return Console.print("  host {here} reads \"{payload.utf8_lossy()}\", {mark}")
       }
+      :notice(notice) => {
+        Console.print(
+          "  host {here} learns that host {notice.dropped_by} dropped \"{notice.excerpt.utf8_lossy()}\""
+        )
+        return Console.print(
+          "  the reason is {notice.reason.name}, and the host concerned is {notice.host_id}"
+        )
+      }
       :dropped(reason) => return Console.print("  host {here} drops it: {reason}")
       :unconfirmed(next) => return Console.print("  host {next} may not have got it")
     }
