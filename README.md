@@ -44,7 +44,7 @@ fn main() {
       :forwarded(id) => Console.print("forwarded to host {id}")
       :delivered(_, payload) => Console.print("read {payload.utf8_lossy()}")
       :notice(notice) => Console.print("host {notice.dropped_by} dropped a message")
-      :dropped(reason) => Console.print("dropped: {reason}")
+      :dropped(reason, _) => Console.print("dropped: {reason}")
       :unconfirmed(id) => Console.print("host {id} may not have got it")
     }
   }
@@ -73,7 +73,7 @@ Headers aren't authenticated, so whoever can reach a relay can send to any host 
 ## Testing a table offline
 `with forwarder` gives a test fake next hops. They take messages only where you `listen`, which says which host id is at an endpoint. That lasts until you `listen` there again or `take_down`. They compare hosts as text, so spell each one as the table does, and they keep every message that they took in `NextHop.deliveries`.
 
-`follow` runs a message along its whole route over those fakes, as if every relay had the same table. It starts at the relay that the current segment names, and after each send it goes on as the relay that listens at that endpoint. So an entry that points at the wrong live host ends the journey in `:dropped(:wrong_host(id))`.
+`follow` runs a message along its whole route over those fakes, as if every relay had the same table. It starts at the relay that the current segment names, and after each send it goes on as the relay that listens at that endpoint. So an entry that points at the wrong live host ends the journey in `:dropped(:wrong_host(id), :not_owed)`.
 
 ```stet
 test "the table reaches the edge by way of the core" with forwarder {

@@ -45,7 +45,7 @@ pub fn follow(
 ) -> Journey {
   var reached = List<HostId>(), arrived = copy message
   var here = first_relay(message) catch reason {
-    return Journey { reached, message: arrived, ending: :dropped(reason) }
+    return Journey { reached, message: arrived, ending: :dropped(reason, :not_owed) }
   }
 
   loop {

@@ -4,7 +4,7 @@
 //       :forwarded(_) => {}
 //       :delivered(_, payload) => Console.print(payload.utf8_lossy())
 //       :notice(notice) => Log.line("host {notice.dropped_by} dropped a message")
-//       :dropped(reason) => Log.line("dropped: {reason}")
+//       :dropped(reason, _) => Log.line("dropped: {reason}")
 //       :unconfirmed(id) => Log.line("host {id} may not have got a message")
 //     }
 
@@ -15,7 +15,7 @@ must not panic
 
 import net { Host, Port }
 import ./header
-import ./hop { Hop }
+import ./hop { Hop, owed_notice }
 import ./notice
 
 pub type HostId = header.HostId
@@ -40,15 +40,23 @@ pub port NextHop {
   send(host: Host, port: Port, message: [u8]) dials host within forever -> sent | failed
 }
 
+// What became of the notice for a drop.
+pub type NoticeStatus =
+  | not_owed
+  | sent
+  | unconfirmed  // Its send timed out or broke off.
+  | not_sent     // Its next host isn't in the table, or its send failed.
+
 pub type Outcome =
   | forwarded(HostId)
   | delivered(header: Header, payload: List<u8>)  // This relay is the destination.
   | notice(Notice)  // This relay is the destination of a notice, which is never a delivery.
-  | dropped(DropReason)
+  | dropped(reason: DropReason, notice: NoticeStatus)
   | unconfirmed(HostId)  // The send timed out or broke off, so the host may or may not have it.
 
 // Relays one message to the host that its next segment names, or delivers it if its route ends
-// here. `own_id` is this relay's host id, which needn't be in `hosts`.
+// here. `own_id` is this relay's host id, which needn't be in `hosts`. If it drops a message that
+// asks for a notice, it may send one back, so a call can send twice.
 //
 // Pass `NextHop.send` as `send`. It's a parameter because a package that calls a `dials` operation
 // by itself can only be added as trusted. This way the right to dial stays with the caller, and the
@@ -59,15 +67,40 @@ pub fn forward(
   message: [u8],
   send: fn(Host, Port, [u8]) -> NextHop.send,
 ) -> Outcome {
-  step = Hop.prepare(own_id, message) catch reason { return :dropped(reason) }
+  relay_alone(own_id, hosts, message, send) catch reason {
+    :dropped(reason, notify(own_id, hosts, message, reason, send))
+  }
+}
+
+// Sends the notice that's owed for a drop, if any, as an ordinary first hop.
+fn notify(
+  own_id: HostId,
+  hosts: HostTable,
+  dropped: [u8],
+  reason: DropReason,
+  send: fn(Host, Port, [u8]) -> NextHop.send,
+) -> NoticeStatus {
+  owed = owed_notice(own_id, dropped, reason) else return :not_owed
+  outcome = relay_alone(own_id, hosts, owed, send) catch _ { return :not_sent }
+  if outcome is :forwarded(_) { :sent } else { :unconfirmed }
+}
+
+// Relays a message and makes no notice, so it sends at most once. A drop is a failure here.
+fn relay_alone(
+  own_id: HostId,
+  hosts: HostTable,
+  message: [u8],
+  send: fn(Host, Port, [u8]) -> NextHop.send,
+) -> Outcome fails DropReason {
+  step = Hop.prepare(own_id, message)
   match take step {
     :arrived(arrived, payload) => :delivered(arrived, payload)
     :notice(said) => :notice(said)
     :onward(id, leaving) => {
-      endpoint = hosts.get(id) else return :dropped(:unknown_host(id))
+      endpoint = hosts.get(id) else fail :unknown_host(id)
       match send(endpoint.host, endpoint.port, leaving) {
         :sent => :forwarded(id)
-        :failed => :dropped(:send_failed(id))
+        :failed => fail :send_failed(id)
         :timed_out | :canceled | :malformed => :unconfirmed(id)
       }
     }

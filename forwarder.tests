@@ -46,13 +46,14 @@ test "a message that's dropped isn't sent, and its reason is put in words" {
     (header_via([1, 0xffff_ffff]).encode([]), "host 4294967295 isn't in the table"),
   )
 
-  expect forward(1, lab_hosts(), message, NextHop.send) is :dropped(reason) and "{reason}" == words
+  expect forward(1, lab_hosts(), message, NextHop.send) is :dropped(reason, :not_owed)
+    and "{reason}" == words
   expect NextHop.send never called
 }
 
 test "a message with no budget is dropped at its destination too" {
   message: List<u8> = [1, 2, 1, 0, 0, 0, 0, 0, 1, 0, 0, 0, 0, 2, 0, 'h', 'i']
-  expect forward(2, lab_hosts(), message, NextHop.send) == :dropped(:budget_spent)
+  expect forward(2, lab_hosts(), message, NextHop.send) == :dropped(:budget_spent, :not_owed)
   expect NextHop.send never called
 }
 
@@ -84,7 +85,7 @@ test "only the relay that the current segment names sends a message on" {
     (Header { ..arrived, budget: 0 }, DropReason.wrong_host(2)),
     (Header { ..arrived, pointer: 3 }, DropReason.pointer_past_end),
   ] {
-    expect forward(3, hosts, header.encode("hi"), NextHop.send) == :dropped(reason)
+    expect forward(3, hosts, header.encode("hi"), NextHop.send) == :dropped(reason, :not_owed)
   }
 
   expect NextHop.send never called
@@ -98,13 +99,14 @@ test "only the relay that the current segment names sends a message on" {
 
 test "a message at its last segment isn't read by another host" {
   arrived = Header { ..header_via([1, 2]), pointer: 1, budget: 5 }
-  expect forward(3, lab_hosts(), arrived.encode("hi"), NextHop.send) == :dropped(:wrong_host(2))
+  expect forward(3, lab_hosts(), arrived.encode("hi"), NextHop.send)
+    == :dropped(:wrong_host(2), :not_owed)
   expect NextHop.send never called
 }
 
 test "a hop to the relay itself goes through the table like any other" {
   message = header_via([1, 1]).encode([])
-  expect forward(1, HostTable(), message, NextHop.send) == :dropped(:unknown_host(1))
+  expect forward(1, HostTable(), message, NextHop.send) == :dropped(:unknown_host(1), :not_owed)
 
   NextHop.send.answer_next(:sent)
   expect forward(1, lab_hosts(), message, NextHop.send) == :forwarded(1)
@@ -114,8 +116,9 @@ test "a hop to the relay itself goes through the table like any other" {
 test "a failed send is a drop, and isn't tried again" {
   NextHop.send.answer_next(:failed)
   outcome = forward(1, lab_hosts(), header_via([1, 2]).encode([]), NextHop.send)
-  expect outcome == :dropped(:send_failed(2)) and NextHop.send.calls.size == 1
-  expect outcome is :dropped(reason) and "{reason}" == "the message couldn't be sent to host 2"
+  expect outcome == :dropped(:send_failed(2), :not_owed) and NextHop.send.calls.size == 1
+  expect outcome is :dropped(reason, :not_owed)
+    and "{reason}" == "the message couldn't be sent to host 2"
 }
 
 test "a send with no clear answer isn't called a drop, and isn't tried again" {
@@ -138,7 +141,7 @@ test "a caller's deadline ends a stuck send, and the outcome is whatever the pro
   (answer, outcome) = each(
     (NextHop.send.timed_out, Outcome.unconfirmed(2)),
     (:canceled, :unconfirmed(2)),
-    (:failed, :dropped(:send_failed(2))),
+    (:failed, :dropped(:send_failed(2), :not_owed)),
   )
 
   message = header_via([1, 2]).encode([])

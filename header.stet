@@ -96,6 +96,11 @@ pub fn Header.decode(message: [u8]) -> (Header, [u8]) fails Malformed {
   (Header { segments, budget, pointer, is_marked: flags & marked_flag != 0, kind }, message[end..])
 }
 
+// Looks only at the flags, so that a relay needn't decode every message that it drops again.
+pub fn has_asks_flag(message: [u8]) -> Bool {
+  message.get(4) is some(flags) and flags & asks_flag != 0
+}
+
 fn kind_of(flags: u8) -> Kind? {
   match flags & ~marked_flag {
     0 => :plain

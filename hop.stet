@@ -1,7 +1,7 @@
 // One hop: what a relay makes of a message, before it sends anything.
 
-import ./header { Header, HostId, Malformed, is_encoding, is_well_formed }
-import ./notice { Notice, is_readable, read_notice, says }
+import ./header { Header, HostId, Malformed, has_asks_flag, is_encoding, is_well_formed }
+import ./notice { Notice, NoticeReason, is_readable, notice_payload, read_notice, says }
 
 pub type DropReason =
   | malformed(Malformed)
@@ -61,6 +61,21 @@ pub fn Hop.prepare(own_id: HostId, message: [u8]) -> Hop fails DropReason {
   header.pointer = u8(next)
   header.budget -= 1
   :onward(header.segments[next].host_id, header.encode(payload))
+}
+
+// The notice that a relay owes for dropping this message, if any, as it is before its first hop.
+pub fn owed_notice(own_id: HostId, message: [u8], reason: DropReason) -> List<u8>? {
+  if not has_asks_flag(message) { return none }
+  (cause, host_id) = match reason {
+    :budget_spent => (NoticeReason.budget_spent, own_id)
+    :unknown_host(id) => (NoticeReason.unknown_host, id)
+    :send_failed(id) => (NoticeReason.send_failed, id)
+    :malformed(_) | :pointer_past_end | :wrong_host(_) | :unreadable_notice => return none
+  }
+
+  (arrived, payload) = Header.decode(message) catch _ { return none }
+  if arrived.pointer == 0 { return none }  // The relay is the sender, and has the outcome.
+  Header { ..try arrived.way_back(), kind: :notice }.encode(notice_payload(cause, host_id, payload))
 }
 
 // One hop again, for claims, in terms of the bytes that arrive and leave. Byte 1 is the number of

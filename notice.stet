@@ -2,11 +2,12 @@
 //
 //   1 byte   the reason: 1 for a spent budget, 2 for an unknown host, 3 for a failed send
 //   4 bytes  the big-endian id of the host concerned
-//   the rest the start of the dropped payload
+//   the rest the first 16 bytes of the dropped payload, or all of a shorter one
 
 import ./header { HostId }
 
 const fixed_size = 5
+const max_excerpt_size = 16
 
 pub table NoticeReason | code: u8 {
   budget_spent         | 1
@@ -20,6 +21,13 @@ pub data Notice {
   reason: NoticeReason,
   host_id: HostId,    // The next host, or the relay itself for a spent budget.
   excerpt: List<u8>,  // The start of the dropped payload, to tell which message it was.
+}
+
+pub fn notice_payload(reason: NoticeReason, host_id: HostId, dropped: [u8]) -> List<u8> {
+  var payload: List<u8> = [reason.code]
+  payload.put_be32(host_id)
+  payload.extend(dropped.first_items(max_excerpt_size))
+  payload
 }
 
 // Reads the payload of a notice whose first segment names `dropped_by`.

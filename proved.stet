@@ -64,11 +64,11 @@ pub fn relay(own_id: HostId, hosts: HostTable, message: [u8]) -> Outcome {
   // A message that reaches the wrong host is neither passed on nor read.
   claim if not is_ours {
     NextHop.send never called
-      and result is :dropped(:malformed(_) | :pointer_past_end | :wrong_host(_))
+      and result is :dropped(:malformed(_) | :pointer_past_end | :wrong_host(_), _)
   }
 
   // Nor is a message with no budget, wherever it is on its route.
-  claim if is_ours { (result is :dropped(:budget_spent)) == (message[3] == 0) }
+  claim if is_ours { (result is :dropped(:budget_spent, _)) == (message[3] == 0) }
 
   // It delivers exactly the messages that end here, and hands over just the bytes after the header.
   claim (result is :delivered(_, _)) == (is_ours and can_deliver(message))
@@ -78,22 +78,22 @@ pub fn relay(own_id: HostId, hosts: HostTable, message: [u8]) -> Outcome {
 
   // The outcome is true. No two reasons fit the same call, so this also settles which comes first.
   claim (result is :forwarded(_)) == (NextHop.send returned :sent)
-  claim (result is :dropped(_) | :delivered(_, _) | :notice(_))
+  claim (result is :dropped(_, _) | :delivered(_, _) | :notice(_))
     == (NextHop.send never called or NextHop.send returned :failed)
   claim match result {
     :forwarded(id) | :unconfirmed(id) => can_advance(message) and id == next_host_id(message)
     :delivered(header, payload) => can_deliver(message) and is_delivery(message, header, payload)
     :notice(notice) => is_ours and is_reading(message, notice)
-    :dropped(:malformed(problem)) =>
+    :dropped(:malformed(problem), _) =>
       not is_well_formed(message) and is_first_problem(message, problem)
-    :dropped(:pointer_past_end) => is_well_formed(message) and message[2] >= message[1]
-    :dropped(:wrong_host(id)) => is_for(id, message) and id != own_id
-    :dropped(:budget_spent) => is_ours and message[3] == 0
-    :dropped(:unknown_host(id)) =>
+    :dropped(:pointer_past_end, _) => is_well_formed(message) and message[2] >= message[1]
+    :dropped(:wrong_host(id), _) => is_for(id, message) and id != own_id
+    :dropped(:budget_spent, _) => is_ours and message[3] == 0
+    :dropped(:unknown_host(id), _) =>
       is_ours and can_advance(message) and id == next_host_id(message) and not hosts.has(id)
-    :dropped(:send_failed(id)) =>
+    :dropped(:send_failed(id), _) =>
       NextHop.send returned :failed and can_advance(message) and id == next_host_id(message)
-    :dropped(:unreadable_notice) => is_ours and is_unreadable(message)
+    :dropped(:unreadable_notice, _) => is_ours and is_unreadable(message)
   }
 
   forwarder.forward(own_id, hosts, message, NextHop.send)

@@ -80,7 +80,7 @@ fn travel(hosts: HostTable, sockets: [net.Socket], header: Header) {
           "  the reason is {notice.reason.name}, and the host concerned is {notice.host_id}"
         )
       }
-      :dropped(reason) => return Console.print("  host {here} drops it: {reason}")
+      :dropped(reason, _) => return Console.print("  host {here} drops it: {reason}")
       :unconfirmed(next) => return Console.print("  host {next} may not have got it")
     }
   }

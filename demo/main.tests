@@ -14,8 +14,8 @@ test "each answer of the socket becomes the outcome that's true of it" {
   hosts = table_to(net.listen_udp(loopback, 0))
   (answer, outcome) = each(
     (Udp.send.sent, Outcome.forwarded(2)),
-    (:refused, :dropped(:send_failed(2))),
-    (:closed, :dropped(:send_failed(2))),
+    (:refused, :dropped(:send_failed(2), :not_owed)),
+    (:closed, :dropped(:send_failed(2), :not_owed)),
     (:timed_out, :unconfirmed(2)),
     (:canceled, :unconfirmed(2)),
     (:malformed, :unconfirmed(2)),
@@ -50,7 +50,7 @@ test "the largest datagram arrives whole, and one byte more is dropped" {
   with NextHop = UdpHops { socket: net.listen_udp(loopback, 0) } {
     expect forwarder.forward(1, hosts, two_stops.encode(payload), NextHop.send) == :forwarded(2)
     expect forwarder.forward(1, hosts, two_stops.encode(payload + [0]), NextHop.send)
-      == :dropped(:send_failed(2))
+      == :dropped(:send_failed(2), :not_owed)
   }
 
   expect receive(destination) == Header { ..two_stops, pointer: 1, budget: 0 }.encode(payload)

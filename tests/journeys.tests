@@ -34,7 +34,7 @@ test "a budget of three takes a message through three hosts" {
 }
 
 test "a budget of two gets it to the third host, which drops it" {
-  expect ending_of(start_lab(), header_via([1, 2, 3], 2)) == :dropped(:budget_spent)
+  expect ending_of(start_lab(), header_via([1, 2, 3], 2)) == :dropped(:budget_spent, :not_owed)
   expect sends() == [two, three]
 }
 
@@ -42,7 +42,7 @@ test "a table with two entries swapped ends in a drop for the wrong host" {
   var hosts = start_lab()
   hosts[2] = three
   hosts[3] = two
-  expect ending_of(hosts, header_via([1, 2, 3], 8)) == :dropped(:wrong_host(2))
+  expect ending_of(hosts, header_via([1, 2, 3], 8)) == :dropped(:wrong_host(2), :not_owed)
   expect sends() == [three]
 }
 

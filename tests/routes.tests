@@ -35,14 +35,14 @@ test "a route of n segments needs a budget of n" {
   expect forwarder.follow(hosts, header.encode([]), NextHop.send).ending is :delivered(_, _)
 
   short = forwarder.follow(hosts, Header { ..header, budget: size - 1 }.encode([]), NextHop.send)
-  expect short.reached.size == size - 1 and short.ending == :dropped(:budget_spent)
+  expect short.reached.size == size - 1 and short.ending == :dropped(:budget_spent, :not_owed)
 }
 
 test "an entry that points where nothing listens shows up as a failed send" {
   var hosts = start_lab()
   hosts[3] = each(Endpoint { host: "croe.lab", port: 7001 }, Endpoint { host: "core.lab", port: 7 })
   journey = forwarder.follow(hosts, message_via([1, 2, 3]), NextHop.send)
-  expect journey.reached == [2] and journey.ending == :dropped(:send_failed(3))
+  expect journey.reached == [2] and journey.ending == :dropped(:send_failed(3), :not_owed)
 }
 
 test "an entry that points at the wrong live host shows up as a drop there" {
@@ -50,7 +50,7 @@ test "an entry that points at the wrong live host shows up as a drop there" {
   var hosts = copy right
   hosts[3] = right[1]
   journey = forwarder.follow(hosts, message_via([1, 2, 3]), NextHop.send)
-  expect journey.reached == [2, 3] and journey.ending == :dropped(:wrong_host(3))
+  expect journey.reached == [2, 3] and journey.ending == :dropped(:wrong_host(3), :not_owed)
   expect NextHop.deliveries.map(delivery => delivery.to) == [right[2], right[1]]
 }
 
@@ -58,7 +58,8 @@ test "a journey goes on as the relay that was last put at an endpoint" {
   hosts = start_lab()
   message = message_via([1, 2])
   NextHop.listen(9, hosts[2].host, hosts[2].port)
-  expect forwarder.follow(hosts, message, NextHop.send).ending == :dropped(:wrong_host(2))
+  expect forwarder.follow(hosts, message, NextHop.send).ending
+    == :dropped(:wrong_host(2), :not_owed)
 
   NextHop.listen(2, hosts[2].host, hosts[2].port)
   expect forwarder.follow(hosts, message, NextHop.send).ending is :delivered(_, _)
@@ -86,14 +87,14 @@ test "a host that's down stops only the routes through it" {
   hosts = start_lab()
   NextHop.take_down("core.lab", 7000)
   expect forwarder.follow(hosts, message_via([1, 2, 3]), NextHop.send).ending
-    == :dropped(:send_failed(2))
+    == :dropped(:send_failed(2), :not_owed)
   expect forwarder.follow(hosts, message_via([1, 3]), NextHop.send).reached == [3]
 }
 
 test "a journey that stops at a send keeps the message that the last host got" {
   hosts = start_lab()
   (answer, ending) = each(
-    (NextHop.send.failed, Outcome.dropped(:send_failed(3))),
+    (NextHop.send.failed, Outcome.dropped(:send_failed(3), :not_owed)),
     (:timed_out, :unconfirmed(3)),
     (:canceled, :unconfirmed(3)),
     (:malformed, :unconfirmed(3)),
@@ -107,8 +108,12 @@ test "a journey that stops at a send keeps the message that the last host got" {
 }
 
 test "a malformed message goes nowhere" {
-  expect forwarder.follow(start_lab(), [1, 2, 0], NextHop.send)
-    == Journey { reached: [], message: [1, 2, 0], ending: :dropped(:malformed(:truncated)) }
+  expect forwarder.follow(start_lab(), [1, 2, 0], NextHop.send) == Journey {
+    reached: [],
+    message: [1, 2, 0],
+    ending: :dropped(:malformed(:truncated), :not_owed),
+  }
+
   expect NextHop.send never called
 }
 
@@ -117,7 +122,7 @@ test "a journey starts at the relay that the current segment names, if there is 
   header = Header.decode(message_via([1, 2, 3])).0
   past = Header { ..header, pointer: each(3, 255) }.encode([])
   expect forwarder.follow(hosts, past, NextHop.send)
-    == Journey { reached: [], message: past, ending: :dropped(:pointer_past_end) }
+    == Journey { reached: [], message: past, ending: :dropped(:pointer_past_end, :not_owed) }
   expect NextHop.send never called
 
   midway = Header { ..header, pointer: 1 }.encode([])
@@ -216,14 +221,14 @@ test "a journey agrees with a plain walk" (
   expect delivered == payload
   expect journey.ending
     == if size == 0 {
-      :dropped(:pointer_past_end)
+      :dropped(:pointer_past_end, :not_owed)
     } else if is_astray {
-      :dropped(:wrong_host(3))
+      :dropped(:wrong_host(3), :not_owed)
     } else if hops == budget {
-      :dropped(:budget_spent)
+      :dropped(:budget_spent, :not_owed)
     } else if hops + 1 == size {
       :delivered(Header { ..header, is_marked: is_marked or stops[hops].marks }, payload)
     } else {
-      :dropped(:unknown_host(4))
+      :dropped(:unknown_host(4), :not_owed)
     }
 }
