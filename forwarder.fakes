@@ -35,13 +35,15 @@ pub data Journey {
   ending: Outcome,        // What that host made of it, which is `:delivered` at a destination.
 }
 
-// Follows a message from its current segment, as if every host were a relay with this table. After
-// each send, it goes on as the relay that listens at that endpoint, whichever id the table gave it.
-// So the fakes have to be the provider. Pass `NextHop.send` as `send`, as for `forward`.
+// Follows a message from its current segment, as if every host were a relay. Each has its table in
+// `own_tables`, or else has `hosts`. After each send, it goes on as the relay that listens at that
+// endpoint, whichever id the table gave it. So the fakes have to be the provider. Pass
+// `NextHop.send` as `send`, as for `forward`.
 pub fn follow(
   hosts: HostTable,
   message: [u8],
   send: fn(Host, Port, [u8]) -> NextHop.send,
+  own_tables: Map<HostId, HostTable> = Map(),
 ) -> Journey {
   var reached = List<HostId>(), arrived = copy message
   var here = first_relay(message) catch reason {
@@ -50,7 +52,8 @@ pub fn follow(
 
   loop {
     var sent = List<u8>()
-    outcome = forward(here, hosts, arrived, (host, port, bytes) => {
+    table = own_tables.get(here) else hosts
+    outcome = forward(here, table, arrived, (host, port, bytes) => {
       sent = copy bytes
       send(host, port, bytes)
     })
@@ -58,7 +61,7 @@ pub fn follow(
     :forwarded(id) = outcome else return Journey { reached, message: arrived, ending: outcome }
 
     // If nobody listens there by now, no relay reads what was sent.
-    here = NextHop.listeners.get(hosts[id])
+    here = NextHop.listeners.get(table[id])
       else return Journey { reached, message: arrived, ending: outcome }
 
     reached.push(id)

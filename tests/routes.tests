@@ -65,6 +65,23 @@ test "a journey goes on as the relay that was last put at an endpoint" {
   expect forwarder.follow(hosts, message, NextHop.send).ending is :delivered(_, _)
 }
 
+test "a relay's own table takes the place of the common one, and of nobody else's" {
+  hosts = start_lab()
+  spare = Endpoint { host: "spare.lab", port: 7000 }
+  NextHop.listen(3, spare.host, spare.port)
+  own_tables = Map.of_pairs([(HostId(2), Map.of_pairs([(HostId(3), spare)]))])
+
+  journey = forwarder.follow(hosts, message_via([2, 3, 1, 3, 2, 1]), NextHop.send, own_tables)
+  expect journey.reached == [3, 1, 3, 2] and journey.ending == :dropped(:unknown_host(1), :not_owed)
+  expect NextHop.deliveries.map(delivery => delivery.to) == [spare, hosts[1], hosts[3], hosts[2]]
+}
+
+test "a relay's own table may have a host that the common one lacks" {
+  own_tables = Map.of_pairs([(HostId(1), start_lab())])
+  journey = forwarder.follow(HostTable(), message_via([1, 2]), NextHop.send, own_tables)
+  expect journey.reached == [2] and journey.ending is :delivered(_, _)
+}
+
 test "a relay can listen at several endpoints" {
   var hosts = start_lab()
   NextHop.listen(2, "spare.lab", 7000)
