@@ -31,41 +31,67 @@ with NextHop = FakeNextHops {}
 
 pub data Journey {
   reached: List<HostId>,  // The ids that it was sent to, in order, wherever the table put them.
-  message: List<u8>,      // What the last host got.
-  ending: Outcome,        // What that host made of it, which is `:delivered` at a destination.
+  message: List<u8>,  // What the last host got.
+  ending: Outcome,  // What that host made of it, which is `:delivered` at a destination.
+  notice: NoticeJourney? = none,  // The way of the notice, if that host sent one.
 }
 
-// Follows a message from its current segment, as if every host were a relay. Each has its table in
-// `own_tables`, or else has `hosts`. After each send, it goes on as the relay that listens at that
-// endpoint, whichever id the table gave it. So the fakes have to be the provider. Pass
-// `NextHop.send` as `send`, as for `forward`.
+// The ending is `:notice` if the notice got back to the sender.
+pub data NoticeJourney { reached: List<HostId>, ending: Outcome }
+
+// Follows a message from its current segment, and then its notice if one is sent, as if every host
+// were a relay. Each has its table in `own_tables`, or else has `hosts`. After each send, it goes
+// on as the relay that listens at that endpoint, whichever id the table gave it. So the fakes have
+// to be the provider. Pass `NextHop.send` as `send`, as for `forward`.
 pub fn follow(
   hosts: HostTable,
   message: [u8],
   send: fn(Host, Port, [u8]) -> NextHop.send,
   own_tables: Map<HostId, HostTable> = Map(),
 ) -> Journey {
-  var reached = List<HostId>(), arrived = copy message
-  var here = first_relay(message) catch reason {
-    return Journey { reached, message: arrived, ending: :dropped(reason, :not_owed) }
+  first = first_relay(message) catch reason {
+    return Journey { reached: [], message, ending: :dropped(reason, :not_owed) }
   }
 
+  (journey, last_send) = follow_from(first, hosts, message, send, own_tables)
+  if journey.ending is not :dropped(_, :sent) { return journey }
+
+  // The last send was the notice's first hop, so its current segment names the host that it's for.
+  sent = last_send else panic("a notice was sent with no send")
+  id = first_relay(sent.message) catch _ { panic("a notice has no current segment") }
+  listener = NextHop.listeners.get(sent.to)
+    else return Journey { ..journey, notice: NoticeJourney { reached: [], ending: :forwarded(id) } }
+
+  (back, _) = follow_from(listener, hosts, sent.message, send, own_tables)
+  Journey { ..journey, notice: NoticeJourney { reached: [id] + back.reached, ending: back.ending } }
+}
+
+// Follows just one message, from the relay `first`. It also returns the last relay's last send.
+fn follow_from(
+  first: HostId,
+  hosts: HostTable,
+  message: [u8],
+  send: fn(Host, Port, [u8]) -> NextHop.send,
+  own_tables: Map<HostId, HostTable>,
+) -> (Journey, Delivery?) {
+  var here = first, reached = List<HostId>(), arrived = copy message
   loop {
-    var sent = List<u8>()
-    table = own_tables.get(here) else hosts
-    outcome = forward(here, table, arrived, (host, port, bytes) => {
-      sent = copy bytes
+    var last_send: Delivery? = none
+    outcome = forward(here, own_tables.get(here) else hosts, arrived, (host, port, bytes) => {
+      last_send = Delivery { to: Endpoint { host, port }, message: bytes }
       send(host, port, bytes)
     })
 
-    :forwarded(id) = outcome else return Journey { reached, message: arrived, ending: outcome }
-
     // If nobody listens there by now, no relay reads what was sent.
-    here = NextHop.listeners.get(table[id])
-      else return Journey { reached, message: arrived, ending: outcome }
-
-    reached.push(id)
-    arrived = sent
+    if outcome is :forwarded(id)
+        and last_send is some(sent)
+        and NextHop.listeners.get(sent.to) is some(listener) {
+      here = listener
+      reached.push(id)
+      arrived = sent.message
+    } else {
+      return (Journey { reached, message: arrived, ending: outcome }, last_send)
+    }
   }
 }
 
