@@ -1,8 +1,9 @@
 // Journeys of messages that ask for a notice, and of the notices that come back.
 import forwarder {
-  Endpoint, Header, HostId, HostTable, Journey, NextHop, Notice, NoticeJourney, NoticeReason,
-  Outcome,
+  DropReason, Endpoint, Header, HostId, HostTable, Journey, NextHop, Notice, NoticeJourney,
+  NoticeReason, Segment, Outcome,
 }
+import tasks
 import ./lab { asking_via, endpoint_of, start_lab, table_of }
 
 with forwarder
@@ -109,4 +110,120 @@ test "a notice has the budget to come back along the longest route" {
   message = Header { ..asking_via(ids), budget: 254 }.encode("hi")
   expect forwarder.follow(start_lab(), message, NextHop.send).notice
     == NoticeJourney { reached: ids[..254].reversed(), ending: learns(3, :budget_spent, 3, "hi") }
+}
+
+test "whatever is lost or late, each message causes at most one notice, which is its own" {
+  hosts = start_lab()
+  payloads = ["a", "b", "c"]
+  header = asking_via([1, 2, 3, 9])
+  journeys = simulate(
+    () => tasks.map(
+      payloads,
+      payload => tasks.limit_waits(
+        5s,
+        () => forwarder.follow(hosts, header.encode(payload), NextHop.send),
+      ),
+    )
+  )
+
+  whole_way = [HostId(2), 3, 2, 1].map(id => endpoint_of(id))
+  for i, journey in journeys {
+    arrivals = NextHop.deliveries.filter(delivery => delivery.message.ends_with(payloads[i]))
+    confirmed = journey.reached.size + (journey.notice?.reached.size else 0)
+    expect arrivals.map(delivery => delivery.to) == whole_way.first_items(arrivals.size)
+
+    if journey.notice is some(notice) and notice.ending is not :unconfirmed(_) {
+      expect notice
+        == NoticeJourney { reached: [2, 1], ending: learns(3, :unknown_host, 9, payloads[i]) }
+      expect arrivals.size == 4
+    } else {
+      expect journey.ending is :unconfirmed(_) | :dropped(:unknown_host(9), :unconfirmed)
+        or journey.notice is not none
+      expect confirmed <= arrivals.size <= confirmed + 1
+    }
+  }
+}
+
+type LabHost = u8 where 1 <= it <= 4
+type Small = u8 where it <= 8
+data Stop { host: LabHost, marks: Bool, strips: Bool }
+type Stops = List<Stop> where 1 <= it.size <= 255
+
+// The relay `forgetful` lacks the host `forgotten` in its table, and the host `down` is down.
+data Faults { forgetful: LabHost, forgotten: LabHost, down: LabHost? }
+
+fn Faults.between(self, from: HostId, to: HostId) -> DropReason? {
+  if from == @forgetful and to == @forgotten { return :unknown_host(to) }
+  if @down is some(down) and down == to { return :send_failed(to) }
+  none
+}
+
+// The hosts after the first that a message gets to on this route, and the fault that stops it.
+fn Faults.walk(self, route: [HostId]) -> (List<HostId>, DropReason?) {
+  for at in 1..route.size {
+    if @between(route[at - 1], route[at]) is some(fault) { return (copy route[1..at], fault) }
+  }
+
+  (copy route[1..], none)
+}
+
+// The model walks a list of ids out and back, and never writes a header.
+test "replies and notices agree with a plain walk back" (
+  stops: Stops,
+  budget: Small,
+  payload: List<u8>,
+  faults: Faults,
+) {
+  size = min((stops.find_where(stop => stop.strips) else stops.size) + 2, stops.size)
+  route = stops[..size].map(stop => HostId(stop.host))
+  (reached, fault) = faults.walk(route.first_items(Int(budget) + 1))
+  drop = if reached.size == budget { DropReason.budget_spent } else { fault }
+  way_back = route[..reached.size + 1].reversed()
+  (reached_back, fault_back) = faults.walk(way_back)
+
+  hosts = start_lab()
+  var own_table = copy hosts
+  _ = own_table.swap_remove(faults.forgotten)
+  own_tables = Map.of_pairs([(HostId(faults.forgetful), own_table)])
+  if faults.down is some(id) { NextHop.take_down(hosts[id].host, hosts[id].port) }
+  segments =
+    stops.map(stop => Segment { host_id: stop.host, marks: stop.marks, strips: stop.strips })
+  message = Header { segments, budget, kind: :asks_for_notice }.encode(payload)
+  journey = forwarder.follow(hosts, message, NextHop.send, own_tables)
+  expect journey.reached == reached
+
+  reason = drop else {
+    :delivered(arrived, _) = journey.ending else panic("it wasn't delivered")
+    expect journey.notice is none
+
+    reply = arrived.way_back() else panic("there's no way back")
+    back = forwarder.follow(hosts, reply.encode("ok"), NextHop.send, own_tables)
+    expect back.reached == reached_back and back.notice is none
+    if fault_back is some(broken) {
+      expect back.ending == :dropped(broken, :not_owed)
+    } else {
+      expect back.ending is :delivered(_, answer) and answer == "ok".bytes
+    }
+
+    return
+  }
+
+  if reached_back.is_empty() {
+    expect journey.ending
+      == :dropped(reason, if reached.is_empty() { :not_owed } else { :not_sent })
+    expect journey.notice is none
+    return
+  }
+
+  relay = way_back[0]
+  excerpt = payload.first_items(16)
+  ending: Outcome = match (fault_back, reason) {
+    (some(broken), _) => :dropped(broken, :not_owed)
+    (none, :unknown_host(id)) => learns(relay, :unknown_host, id, excerpt)
+    (none, :send_failed(id)) => learns(relay, :send_failed, id, excerpt)
+    (none, _) => learns(relay, :budget_spent, relay, excerpt)
+  }
+
+  expect journey.ending == :dropped(reason, :sent)
+  expect journey.notice == NoticeJourney { reached: reached_back, ending }
 }

@@ -1,5 +1,7 @@
 // Whole routes over the fake next hops, using only what an importer can.
-import forwarder { Endpoint, Header, HostId, HostTable, Journey, NextHop, Outcome, Segment }
+import forwarder {
+  Endpoint, Header, HostId, HostTable, Journey, Kind, NextHop, NoticeStatus, Outcome, Segment,
+}
 import tasks
 
 with forwarder
@@ -210,6 +212,7 @@ test "a journey agrees with a plain walk" (
   budget: Small,
   payload: List<u8>,
   occupant: LabHost,
+  asks: Bool,
 ) {
   var reached = List<HostId>(), is_marked = false, size = stops.size, is_astray = false
   while not is_astray
@@ -228,24 +231,35 @@ test "a journey agrees with a plain walk" (
   NextHop.listen(occupant, hosts[3].host, hosts[3].port)
   segments =
     stops.map(stop => Segment { host_id: stop.host, marks: stop.marks, strips: stop.strips })
-  journey = forwarder.follow(hosts, Header { segments, budget }.encode(payload), NextHop.send)
+  kind = if asks { Kind.asks_for_notice } else { Kind.plain }
+  journey = forwarder.follow(hosts, Header { segments, budget, kind }.encode(payload), NextHop.send)
   expect journey.reached == reached
 
   hops = u8(reached.size)
   (header, delivered) = Header.decode(journey.message)
   expect header
-    == Header { segments: segments[..size], budget: budget - hops, pointer: hops, is_marked }
+    == Header { segments: segments[..size], budget: budget - hops, pointer: hops, is_marked, kind }
   expect delivered == payload
+
+  // Only the sender can be host 4, and a notice for it can't leave the relay after it.
+  status: NoticeStatus = if not asks or hops == 0 {
+    :not_owed
+  } else if stops[hops - 1].host == 4 {
+    :not_sent
+  } else {
+    :sent
+  }
+
   expect journey.ending
     == if size == 0 {
       :dropped(:pointer_past_end, :not_owed)
     } else if is_astray {
       :dropped(:wrong_host(3), :not_owed)
     } else if hops == budget {
-      :dropped(:budget_spent, :not_owed)
+      :dropped(:budget_spent, status)
     } else if hops + 1 == size {
       :delivered(Header { ..header, is_marked: is_marked or stops[hops].marks }, payload)
     } else {
-      :dropped(:unknown_host(4), :not_owed)
+      :dropped(:unknown_host(4), status)
     }
 }
