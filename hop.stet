@@ -65,6 +65,17 @@ pub fn Hop.prepare(own_id: HostId, message: [u8]) -> Hop fails DropReason {
 
 // The notice that a relay owes for dropping this message, if any, as it is before its first hop.
 pub fn owed_notice(own_id: HostId, message: [u8], reason: DropReason) -> List<u8>? {
+  claim (result is not none)
+    == (awaits_notice(message) and reason is :budget_spent | :unknown_host(_) | :send_failed(_))
+  claim if result is some(owed) {
+    match reason {
+      :budget_spent => is_notice_for(message, 1, own_id, 0, owed)
+      :unknown_host(id) => is_notice_for(message, 2, id, 0, owed)
+      :send_failed(id) => is_notice_for(message, 3, id, 0, owed)
+      else => false
+    }
+  }
+
   if not has_asks_flag(message) { return none }
   (cause, host_id) = match reason {
     :budget_spent => (NoticeReason.budget_spent, own_id)
@@ -150,4 +161,41 @@ pub spec fn is_delivery(arrived: [u8], header: Header, payload: [u8]) -> Bool {
   was_marked = arrived[4] is 1 | 3 | 5
   header.is_marked == (was_marked or rule is 1 | 3)
     and is_encoding(arrived, Header { ..header, is_marked: was_marked }, payload)
+}
+
+pub spec fn host_at(message: [u8], index: Int) -> HostId {
+  require is_well_formed(message), 0 <= index < message[1]
+
+  message.load_be32(5 + 5 * index)
+}
+
+// Whether the message asks for a notice, and has left its sender.
+pub spec fn awaits_notice(message: [u8]) -> Bool {
+  is_well_formed(message) and message[4] is 2 | 3 and 0 < message[2] < message[1]
+}
+
+// This settles every byte of the notice for a drop, as it is after this many hops.
+pub spec fn is_notice_for(
+  dropped: [u8],
+  code: Int,
+  host_id: HostId,
+  hops: Int,
+  sent: [u8],
+) -> Bool {
+  require awaits_notice(dropped)
+
+  pointer = Int(dropped[2])
+  end = 5 + 5 * (pointer + 1)
+  excerpt_size = min(16, payload_of(dropped).size)
+  sent.size == end + 5 + excerpt_size
+    and sent[0] == 1
+    and sent[1] == pointer + 1
+    and sent[2] == hops
+    and sent[3] == pointer + 1 - hops
+    and sent[4] == 4
+    and (every i in 0..pointer + 1 { sent.load_be32(5 + 5 * i) == host_at(dropped, pointer - i) })
+    and (every i in 0..pointer + 1 { sent[9 + 5 * i] == 0 })
+    and sent[end] == code
+    and sent.load_be32(end + 1) == host_id
+    and sent[end + 5..] == payload_of(dropped)[..excerpt_size]
 }

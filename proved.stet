@@ -1,9 +1,10 @@
 // Laws that span several calls. This file has no "pub module" line, so users can't import it.
+import net { Host, Port }
 import ./forwarder { HostId, HostTable, NextHop, Outcome }
-import ./header { Header, is_first_problem, is_well_formed }
+import ./header { Header, is_encoding, is_first_problem, is_well_formed }
 import ./hop {
-  can_advance, can_deliver, is_delivery, is_for, is_reading, is_rewrite, is_unreadable,
-  next_host_id,
+  Hop, awaits_notice, can_advance, can_deliver, can_end, host_at, is_delivery, is_for, is_notice,
+  is_notice_for, is_reading, is_rewrite, is_unreadable, next_host_id,
 }
 
 pub fn reencodes_to_same_bytes(message: [u8]) -> Bool {
@@ -21,45 +22,105 @@ pub fn decodes_to_same_header(original: Header, payload: [u8]) -> Bool {
   decoded == original and rest == payload
 }
 
-// No message can hang a relay. A claim of this kind can't cover a wait, so the send is left out.
+// The way back leads through exactly the hosts before the current one, in reverse order, and the
+// last of them reads the payload. Whatever rules the route had, none can cut it short.
+pub fn reply_retraces_route(original: Header, payload: [u8]) -> Bool {
+  claim result
+
+  back = original.way_back() else return original.pointer >= original.segments.size
+  last = Int(original.pointer)
+  var message = back.encode(payload)
+  for hops in 0..last {
+    invariant is_encoding(
+      message,
+      Header { ..back, pointer: u8(hops), budget: u8(last + 1 - hops) },
+      payload,
+    )
+
+    step = Hop.prepare(original.segments[last - hops].host_id, message) catch _ { return false }
+    :onward(id, leaving) = step else return false
+    if id != original.segments[last - hops - 1].host_id { return false }
+    message = leaving
+  }
+
+  step = Hop.prepare(original.segments[0].host_id, message) catch _ { return false }
+  step is :arrived(_, read) and read == payload
+}
+
+// No message can hang a relay. A claim of this kind can't cover a wait, so the sends are left out.
 pub fn relay_without_sending(
   own_id: HostId,
   hosts: HostTable,
   message: [u8],
-  answer: NextHop.send,
+  first_answer: NextHop.send,
+  later_answer: NextHop.send,
 ) -> Outcome {
   claim terminates
 
-  forwarder.forward(own_id, hosts, message, (_, _, _) => answer)
+  var answer = first_answer
+  forwarder.forward(own_id, hosts, message, (_, _, _) => replace(edit answer, later_answer))
 }
 
 // `forward` can't make claims about a function that it's passed, so its laws are here, on the call
 // that a relay makes.
 pub fn relay(own_id: HostId, hosts: HostTable, message: [u8]) -> Outcome {
   spec is_ours = is_for(own_id, message)
+  spec goes_on = is_ours and can_advance(message) and hosts.has(next_host_id(message))
+  spec message_sends = if goes_on { 1 } else { 0 }
+  spec can_notify = awaits_notice(message) and hosts.has(previous_host_id(message))
 
-  // It sends once if it can, and otherwise not at all.
+  // It sends the message once if it can. The only other send is of a notice that's owed.
   claim NextHop.send.calls.size
-    == if is_ours and can_advance(message) and hosts.has(next_host_id(message)) { 1 } else { 0 }
+    == message_sends + if can_notify and is_owed(message, result) { 1 } else { 0 }
 
+  // Inside `before`, the count is of the earlier sends. So the message's own send comes first.
   claim before NextHop.send(host, port, leaving) {
-    is_ours
-      and can_advance(message)
-      and hosts.get(next_host_id(message)) is some(endpoint)
-      and endpoint.host == host
-      and endpoint.port == port
-      and is_rewrite(message, leaving)
+    if NextHop.send.calls.size < message_sends {
+      is_entry(hosts, next_host_id(message), host, port) and is_rewrite(message, leaving)
+    }
   }
 
-  // Nothing can circle for ever: the pointer only moves on, and the budget only falls.
-  claim before NextHop.send(_, _, leaving) {
-    message[2] < leaving[2] < leaving[1] <= message[1] and leaving[3] < message[3]
+  // A notice goes to the host before this one, and what it says is true.
+  claim before NextHop.send(host, port, leaving) {
+    if NextHop.send.calls.size >= message_sends {
+      is_ours
+        and awaits_notice(message)
+        and is_entry(hosts, previous_host_id(message), host, port)
+        and if message[3] == 0 {
+          is_notice_for(message, 1, own_id, 1, leaving)
+        } else if goes_on {
+          NextHop.send returned :failed
+            and is_notice_for(message, 3, next_host_id(message), 1, leaving)
+        } else {
+          can_advance(message) and is_notice_for(message, 2, next_host_id(message), 1, leaving)
+        }
+    }
   }
 
-  // A relay never sends what the next one would refuse to read, or more than it was sent.
+  // Nothing can circle for ever or multiply. The pointer only moves on, and the budget only falls,
+  // unless a message that asks for a notice gives way to one. A notice stays a notice.
   claim before NextHop.send(_, _, leaving) {
-    is_well_formed(leaving) and leaving.size <= message.size
+    if message[4] is 2 | 3 and is_notice(leaving) {
+      leaving.size <= message.size + 5
+    } else {
+      message[2] < leaving[2] < leaving[1] <= message[1]
+        and leaving[3] < message[3]
+        and leaving[4] / 2 == message[4] / 2
+        and leaving.size <= message.size
+    }
   }
+
+  // A second send is only ever the notice for a first that failed, which wasn't itself a notice.
+  claim before NextHop.send(_, _, leaving) {
+    NextHop.send never called
+      or (NextHop.send.calls.size == 1
+        and NextHop.send returned :failed
+        and not is_notice(message)
+        and is_notice(leaving))
+  }
+
+  // A relay never sends what the next one would refuse to read.
+  claim before NextHop.send(_, _, leaving) { is_well_formed(leaving) }
 
   // A message that reaches the wrong host is neither passed on nor read.
   claim if not is_ours {
@@ -76,10 +137,14 @@ pub fn relay(own_id: HostId, hosts: HostTable, message: [u8]) -> Outcome {
     NextHop.send never called and payload == message[5 + 5 * Int(message[1])..]
   }
 
+  // It reads exactly the notices that end here and can be read.
+  claim (result is :notice(_))
+    == (is_ours and can_end(message) and is_notice(message) and not is_unreadable(message))
+
   // The outcome is true. No two reasons fit the same call, so this also settles which comes first.
-  claim (result is :forwarded(_)) == (NextHop.send returned :sent)
+  claim (result is :forwarded(_)) == (goes_on and NextHop.send.calls[0].result is :sent)
   claim (result is :dropped(_, _) | :delivered(_, _) | :notice(_))
-    == (NextHop.send never called or NextHop.send returned :failed)
+    == (not goes_on or NextHop.send.calls[0].result is :failed)
   claim match result {
     :forwarded(id) | :unconfirmed(id) => can_advance(message) and id == next_host_id(message)
     :delivered(header, payload) => can_deliver(message) and is_delivery(message, header, payload)
@@ -92,9 +157,40 @@ pub fn relay(own_id: HostId, hosts: HostTable, message: [u8]) -> Outcome {
     :dropped(:unknown_host(id), _) =>
       is_ours and can_advance(message) and id == next_host_id(message) and not hosts.has(id)
     :dropped(:send_failed(id), _) =>
-      NextHop.send returned :failed and can_advance(message) and id == next_host_id(message)
+      goes_on and NextHop.send.calls[0].result is :failed and id == next_host_id(message)
     :dropped(:unreadable_notice, _) => is_ours and is_unreadable(message)
   }
 
+  // So is what it says of the notice.
+  claim if result is :dropped(_, status) {
+    if not is_owed(message, result) {
+      status is :not_owed
+    } else if not can_notify {
+      status is :not_sent
+    } else {
+      match NextHop.send.calls[message_sends].result {
+        :sent => status is :sent
+        :failed => status is :not_sent
+        :timed_out | :canceled | :malformed => status is :unconfirmed
+        none => false
+      }
+    }
+  }
+
   forwarder.forward(own_id, hosts, message, NextHop.send)
+}
+
+spec fn is_owed(message: [u8], outcome: Outcome) -> Bool {
+  awaits_notice(message)
+    and outcome is :dropped(:budget_spent | :unknown_host(_) | :send_failed(_), _)
+}
+
+spec fn previous_host_id(message: [u8]) -> HostId {
+  require awaits_notice(message)
+
+  host_at(message, Int(message[2]) - 1)
+}
+
+spec fn is_entry(hosts: HostTable, id: HostId, host: Host, port: Port) -> Bool {
+  hosts.get(id) is some(endpoint) and endpoint.host == host and endpoint.port == port
 }
