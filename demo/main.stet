@@ -56,33 +56,60 @@ fn host_at(sockets: [net.Socket], endpoint: Endpoint) -> HostId {
 
 fn travel(hosts: HostTable, sockets: [net.Socket], header: Header) {
   // The sender dials the first segment's host by itself.
-  var here = header.segments[0].host_id
-  if NextHop.send(hosts[here].host, hosts[here].port, header.encode("hello")) is not :sent {
+  first = header.segments[0].host_id
+  if NextHop.send(hosts[first].host, hosts[first].port, header.encode("hello")) is not :sent {
     fail Trouble.not_sent
   }
 
+  _ = pass_along(hosts, sockets, first, receive(sockets[first]))
+}
+
+// A sender that wants to hear back is the first segment's host, and relays its own message.
+fn converse(hosts: HostTable, sockets: [net.Socket], header: Header) {
+  sender = header.segments[0].host_id
+  arrived = pass_along(hosts, sockets, sender, header.encode("hello")) else return
+  back = arrived.way_back() else panic("a delivered header has a way back")
+  _ = pass_along(hosts, sockets, back.segments[0].host_id, back.encode("ok"))
+}
+
+// Has each host take its turn, with the message and then with any notice. If the message is
+// delivered, it returns the header.
+fn pass_along(hosts: HostTable, sockets: [net.Socket], first: HostId, start: [u8]) -> Header? {
+  var here = first, message = copy start
   loop {
-    message = receive(sockets[here])
-    match forwarder.forward(here, hosts, message, NextHop.send) {
-      :forwarded(next) => {
-        Console.print("  host {here} forwards it to host {next}")
-        here = host_at(sockets, hosts[next])
+    next = match forwarder.forward(here, hosts, message, NextHop.send) {
+      :forwarded(id) => {
+        Console.print("  host {here} forwards it to host {id}")
+        id
       }
       :delivered(arrived, payload) => {
         mark = if arrived.is_marked { "marked" } else { "unmarked" }
-        return Console.print("  host {here} reads \"{payload.utf8_lossy()}\", {mark}")
+        Console.print("  host {here} reads \"{payload.utf8_lossy()}\", {mark}")
+        return arrived
       }
       :notice(notice) => {
+        what = "host {notice.dropped_by} dropped \"{notice.excerpt.utf8_lossy()}\""
         Console.print(
-          "  host {here} learns that host {notice.dropped_by} dropped \"{notice.excerpt.utf8_lossy()}\""
+          "  host {here} learns that {what}: {notice.reason.name}, host {notice.host_id}"
         )
-        return Console.print(
-          "  the reason is {notice.reason.name}, and the host concerned is {notice.host_id}"
-        )
+        return none
       }
-      :dropped(reason, _) => return Console.print("  host {here} drops it: {reason}")
-      :unconfirmed(next) => return Console.print("  host {next} may not have got it")
+      :dropped(reason, status) => {
+        Console.print("  host {here} drops it: {reason}")
+        if status is not :sent { return none }
+        dropped = Header.decode(message).0
+        id = dropped.segments[dropped.pointer - 1].host_id
+        Console.print("  host {here} sends a notice to host {id}")
+        id
+      }
+      :unconfirmed(id) => {
+        Console.print("  host {id} may not have got it")
+        return none
+      }
     }
+
+    here = host_at(sockets, hosts[next])
+    message = receive(sockets[here])
   }
 }
 
@@ -121,5 +148,11 @@ fn main() {
     travel(hosts, sockets, cut_off)
     Console.print("With the table's entries for hosts 2 and 3 swapped:")
     travel(swapped, sockets, plain)
+    Console.print("With the mark and the strip, and a reply:")
+    converse(hosts, sockets, with_rules)
+    Console.print("Through a host that the socket can't send to, asking for a notice:")
+    converse(hosts, sockets, Header { ..cut_off, kind: :asks_for_notice })
+    Console.print("Notices can be forged or lost, so silence proves nothing.")
+    Console.print("Older relays refuse the flags that ask for a notice and that make one.")
   }
 }

@@ -33,4 +33,18 @@ Through a host that the socket can't send to:
 With the table's entries for hosts 2 and 3 swapped:
   host 0 forwards it to host 2
   host 3 drops it: the current segment names host 2, not this relay
+With the mark and the strip, and a reply:
+  host 0 forwards it to host 2
+  host 2 forwards it to host 1
+  host 1 reads "hello", marked
+  host 1 forwards it to host 2
+  host 2 forwards it to host 0
+  host 0 reads "ok", unmarked
+Through a host that the socket can't send to, asking for a notice:
+  host 0 forwards it to host 2
+  host 2 drops it: the message couldn't be sent to host 4
+  host 2 sends a notice to host 0
+  host 0 learns that host 2 dropped "hello": send_failed, host 4
+Notices can be forged or lost, so silence proves nothing.
+Older relays refuse the flags that ask for a notice and that make one.
 END
