@@ -1,5 +1,5 @@
 # forwarder
-A Stet package that relays messages whose sender chose the whole path. For each message, it checks the header, applies the current segment's rule, advances the pointer, spends one hop of the budget, and dials the host that the next segment names. At the end of the route, it delivers the message instead. If it can do neither, it says why.
+A Stet package that relays messages whose sender chose the whole path. For each message, it checks the header, applies the current segment's rule, advances the pointer, spends one hop of the budget, and dials the host that the next segment names. At the end of the route, it delivers the message instead. If it can do neither, it says why, and can send a notice back to the sender.
 
 Add it with `stet add DIR lab/forwarder`, where DIR is this folder. It needs no grants.
 
@@ -57,23 +57,26 @@ Your provider has two duties:
 - Call `tasks.mark_side_effect()` before it sends. The package and its fakes can't, since that takes a grant, so `backoff.retry` does repeat a send to the fakes.
 - Answer `:timed_out`, `:canceled` or `:malformed` if a send times out, is canceled or breaks. The outcome is then `:unconfirmed`, since the host may have the message. `:failed` is always reported as a drop, even after a deadline.
 
-A message is `:delivered(header, payload)` when its current segment is the last and names this relay, and its budget isn't zero. Nothing is sent. The last segment's mark is applied, and the rest of the header is as it arrived, pointer and budget included.
+A message is `:delivered(header, payload)` when it isn't a notice, its current segment is the last and names this relay, and its budget isn't zero. Nothing is sent. The last segment's mark is applied, and the rest of the header is as it arrived, pointer and budget included.
 
-| A message is dropped as | When (the first row that fits) |
+A drop is `:dropped(reason, notice)`, where `notice` says whether a notice went back.
+
+| The reason is | When (the first row that fits) |
 |-|-|
-| `:malformed(why)` | Its header is cut short, or has an unknown version, flag or rule bit. |
+| `:malformed(why)` | Its header is cut short, or has an unknown version, flag or rule bit, or both of the flags 2 and 4. |
 | `:pointer_past_end` | Its pointer is at or past the end of the list. |
 | `:wrong_host(id)` | Its current segment names the host `id`, which isn't this relay. |
 | `:budget_spent` | Its budget is zero, even at its destination. So a route of n segments needs a budget of n. |
 | `:unknown_host(id)` | The next segment's host isn't in the table. |
 | `:send_failed(id)` | The provider answered `:failed`. |
+| `:unreadable_notice` | It's a notice that ends here, and its payload is under 5 bytes or has an unknown reason. |
 
 Headers aren't authenticated, so whoever can reach a relay can send to any host in its table.
 
 ## Testing a table offline
 `with forwarder` gives a test fake next hops. They take messages only where you `listen`, which says which host id is at an endpoint. That lasts until you `listen` there again or `take_down`. They compare hosts as text, so spell each one as the table does, and they keep every message that they took in `NextHop.deliveries`.
 
-`follow` runs a message along its whole route over those fakes, as if every relay had the same table. It starts at the relay that the current segment names, and after each send it goes on as the relay that listens at that endpoint. So an entry that points at the wrong live host ends the journey in `:dropped(:wrong_host(id), :not_owed)`.
+`follow` runs a message along its whole route over those fakes, as if every host were a relay with the table that you pass. To give some relays their own, pass a `Map<HostId, HostTable>` as `own_tables`. It starts at the relay that the current segment names, and after each send it goes on as the relay that listens at that endpoint. So an entry that points at the wrong live host ends the journey in `:dropped(:wrong_host(id), :not_owed)`.
 
 ```stet
 test "the table reaches the edge by way of the core" with forwarder {
@@ -85,6 +88,54 @@ test "the table reaches the edge by way of the core" with forwarder {
 }
 ```
 
+If the drop that ends a journey sends a notice, `follow` follows that too, and `journey.notice` has the ids that it `reached` and its own `ending`.
+
+## Replies and notices
+A sender that wants to hear back names itself in the first segment, and passes its own message to `forward`.
+
+`header.way_back()` is a header with the segments from the current one back to the first, and just enough budget. It has no rules and no mark, and asks for no notice. It's none if the pointer is at or past the end. To reply, a destination gives it a payload, and relays that like any message. Here `follow` calls `forward` for each relay:
+
+```stet
+test "the edge replies to the sender" with forwarder {
+  var hosts = lab_hosts()
+  hosts[1] = Endpoint { host: "desk.lab", port: 7000 }
+  for id, endpoint in hosts { NextHop.listen(id, endpoint.host, endpoint.port) }
+
+  journey = forwarder.follow(hosts, greeting(), NextHop.send)
+  :delivered(header, _) = journey.ending else panic("it wasn't delivered")
+  back = header.way_back() else panic("a delivered header has a way back")
+
+  reply = forwarder.follow(hosts, back.encode("ok"), NextHop.send)
+  expect reply.reached == [2, 1]
+  expect reply.ending is :delivered(_, payload) and payload == "ok".bytes
+}
+```
+
+A header with `kind: :asks_for_notice` asks to hear of a drop. A relay owes a notice if it drops such a message for a spent budget, an unknown host or a failed send, unless the pointer is 0. It sends the notice at once along the way back, through its own table, and never tries again. So one call of `forward` may send twice. The drop says that the notice was `:not_owed`, `:sent`, `:unconfirmed` or `:not_sent`, which means that its next host is unknown or its send failed.
+
+Relays pass a notice on like any message, and dropping one causes no other. At its destination, the outcome is `:notice(notice)`, and never a delivery:
+
+```stet
+test "the sender learns that the edge is down" with forwarder {
+  var hosts = lab_hosts()
+  hosts[1] = Endpoint { host: "desk.lab", port: 7000 }
+  for id, endpoint in hosts { NextHop.listen(id, endpoint.host, endpoint.port) }
+  NextHop.take_down("edge.lab", 7000)
+
+  header = Header { ..Header.decode(greeting()).0, kind: :asks_for_notice }
+  journey = forwarder.follow(hosts, header.encode("hello"), NextHop.send)
+  expect journey.ending == :dropped(:send_failed(3), :sent)
+
+  :notice(notice) = journey.notice?.ending else panic("no notice came back")
+  expect notice.dropped_by == 2 and notice.reason == :send_failed and notice.host_id == 3
+  expect notice.excerpt == "hello".bytes
+}
+```
+
+**Notices can be forged or lost, so silence proves nothing.** The way back may be broken where the way out works.
+
+**Older relays refuse the new flags.** They drop a notice, or a message that asks for one, as malformed, and tell nobody.
+
 ## The format
 | Bytes | Field |
 |-|-|
@@ -92,17 +143,27 @@ test "the table reaches the edge by way of the core" with forwarder {
 | 1 | The number of segments. So a route has at most 255, and `Route.of(list)` is none for a longer one. |
 | 1 | The pointer: the index of the current segment, from 0 |
 | 1 | The hop budget |
-| 1 | Flags: 1 if the message is marked |
+| 1 | Flags: 1 if the message is marked, plus 2 if it asks for a notice or 4 if it is one |
 | 5 for each segment | A big-endian host id of 4 bytes, and the rule bits: 1 marks the message, and 2 strips the segments after the next one |
 | The rest | The payload |
 
+| Bytes | A notice's payload |
+|-|-|
+| 1 | The reason: 1 for a spent budget, 2 for an unknown host, 3 for a failed send |
+| 4 | The big-endian id of the host concerned: the next host, or the relay itself for a spent budget |
+| The rest | The first 16 bytes of the dropped payload, or all of a shorter one |
+
 ## What's proved
 These hold for each call of `forward` with `NextHop.send`, whatever the message, the table and the relay's id (proved.stet). They assume that your provider makes no calls of `NextHop.send` itself.
-- A message is sent exactly once if its header is well formed, its current segment names this relay, it has a next segment, its budget isn't zero and the next host is in the table. Otherwise nothing is sent. So a pointer at or past the end always drops it, and so does a current segment that names another host.
+- A message is sent exactly once if its header is well formed, its current segment names this relay, it has a next segment, its budget isn't zero and the next host is in the table. Otherwise it isn't sent. A pointer at or past the end always drops it, with nothing sent at all, and so does a current segment that names another host.
 - It's sent to the host and port that the table gives for the next segment.
 - What's sent is what arrived, with the pointer one higher, the budget one lower, and the current segment's mark and strip applied. The payload and all other bytes are unchanged, and the header is still well formed.
-- A message is delivered exactly when its header is well formed, its current segment is the last and names this relay, and its budget isn't zero. Nothing is sent then. The payload is the bytes that followed the header, and the header is the one that arrived, with the last segment's mark applied.
-- The outcome agrees with what the provider answered, and the reason for a drop is true of the message, as is any host id that it gives. So is the `why` of a malformed header, with the version, flags or segment that it names. If several reasons are true, it's the first in the order that NOTES.md gives.
+- A message is delivered exactly when its header is well formed, it isn't a notice, its current segment is the last and names this relay, and its budget isn't zero. Nothing is sent then. The payload is the bytes that followed the header, and the header is the one that arrived, with the last segment's mark applied.
+- The only other send is of one notice, exactly when it's owed and the table has the host before this one. It goes to that host. A notice never causes one, and a hop never changes whether a message asks for a notice or is one.
+- A notice leaves with the way back of the message as it arrived, one hop along. Its reason and its host are true, it has the start of the dropped payload, and it's at most 5 bytes longer than the message.
+- A notice that ends at this relay, with budget left, is reported exactly when it's readable, with what its bytes say. That needn't be true, since the relay can't tell who wrote them.
+- The way back has exactly the hosts from the current one back to the first, with no rules. A reply on it names each in turn, and has the budget to be delivered unchanged at the first. Whether the tables and sends get it there is up to them.
+- The outcome agrees with what the provider answered, for the message and for its notice, and the reason for a drop is true of the message, as is any host id that it gives. So is the `why` of a malformed header, with the version, flags or segment that it names. If several reasons are true, it's the first in the order that NOTES.md gives.
 - Decoding accepts exactly the well-formed headers, and encoding one again gives back the same bytes. Decoding also undoes encoding, and it refuses a header with the same `why` as a relay does.
 - No message makes a relay panic, short of running out of memory, or loop forever. That doesn't cover your provider, which may do either.
 
@@ -114,7 +175,7 @@ Checked at run time: a `Header` that you build with more than 255 segments panic
 
 Only tested:
 - The wording of each reason.
-- Journeys of several hops, including ones that run at the same time while sends are lost or late.
+- Journeys of several hops, and those of their notices and replies, including ones that run at the same time while sends are lost or late.
 - The fake next hops and `follow`.
 - That `backoff.retry` doesn't repeat a send by the demo's provider or the one on this page, and that a caller's deadline ends a stuck send.
 - The rest of the demo. Sends that succeed or are refused are tried on real sockets, and those that break off only on a simulated network.

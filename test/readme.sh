@@ -56,3 +56,9 @@ for two in $places; do
   done
 done > "$folder/passed"
 echo 'core.lab:7000 edge.lab:7000' | diff - "$folder/passed"
+
+# The examples of a reply and a notice.
+example 1 > src/main.stet
+{ example 3; echo; example 4; } > src/main.tests
+test "$(grep -c '^test ' src/main.tests)" = 2
+stet test
