@@ -1,5 +1,6 @@
 // Fake next hops, for testing a host table offline. A test gets them by saying `with forwarder`.
 
+// `to` is just the host and port that took the message, so it never has a standby.
 pub data Delivery { to: Endpoint, message: List<u8> }
 
 // Only an endpoint that's listening takes a message, and at first none is. `deliveries` has every

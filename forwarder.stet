@@ -28,7 +28,10 @@ pub type DropReason = hop.DropReason
 pub type Notice = notice.Notice
 pub type NoticeReason = notice.NoticeReason
 
-pub data Endpoint { host: Host, port: Port }
+pub data Endpoint { host: Host, port: Port, standby: Standby? = none }
+
+// Where a message goes if the send to its host's first endpoint fails.
+pub data Standby { host: Host, port: Port }
 
 // The operator's table. A message can't make a relay dial anything that isn't in it.
 pub type HostTable = Map<HostId, Endpoint>
@@ -45,7 +48,7 @@ pub type NoticeStatus =
   | not_owed
   | sent
   | unconfirmed  // Its send timed out or broke off.
-  | not_sent     // Its next host isn't in the table, or its send failed.
+  | not_sent     // Its next host isn't in the table, or its send failed, at any standby too.
 
 pub type Outcome =
   | forwarded(HostId)
@@ -56,7 +59,8 @@ pub type Outcome =
 
 // Relays one message to the host that its next segment names, or delivers it if its route ends
 // here. `own_id` is this relay's host id, which needn't be in `hosts`. If it drops a message that
-// asks for a notice, it may send one back, so a call can send twice.
+// asks for a notice, it may send one back. Either may go on to a standby, so a call can make four
+// sends.
 //
 // Pass `NextHop.send` as `send`. It's a parameter because a package that calls a `dials` operation
 // by itself can only be added as trusted. This way the right to dial stays with the caller, and the
@@ -85,7 +89,7 @@ fn notify(
   if outcome is :forwarded(_) { :sent } else { :unconfirmed }
 }
 
-// Relays a message and makes no notice, so it sends at most once. A drop is a failure here.
+// Relays a message and makes no notice. A drop is a failure here.
 fn relay_alone(
   own_id: HostId,
   hosts: HostTable,
@@ -98,11 +102,26 @@ fn relay_alone(
     :notice(said) => :notice(said)
     :onward(id, leaving) => {
       endpoint = hosts.get(id) else fail :unknown_host(id)
-      match send(endpoint.host, endpoint.port, leaving) {
+      match send_to(endpoint, leaving, send) {
         :sent => :forwarded(id)
         :failed => fail :send_failed(id)
         :timed_out | :canceled | :malformed => :unconfirmed(id)
       }
     }
   }
+}
+
+// Only :failed leads to the standby. After any other answer the host may have the message, and
+// mustn't get it twice.
+fn send_to(
+  endpoint: Endpoint,
+  message: [u8],
+  send: fn(Host, Port, [u8]) -> NextHop.send,
+) -> NextHop.send {
+  answer = send(endpoint.host, endpoint.port, message)
+  if answer is :failed and endpoint.standby is some(standby) {
+    return send(standby.host, standby.port, message)
+  }
+
+  answer
 }

@@ -9,8 +9,8 @@ pub type DropReason =
   | wrong_host(HostId)  // The current segment names this host, which isn't the relay.
   | budget_spent
   | unknown_host(HostId)  // The table has no entry for the next segment's host.
-  | send_failed(HostId)
-  | unreadable_notice  // A notice ends here, and it's too short or has an unknown reason.
+  | send_failed(HostId)   // It failed at the first endpoint, and at any standby.
+  | unreadable_notice     // A notice ends here, and it's too short or has an unknown reason.
 
 DropReason is Shown {
   fn text(self) -> Text {
