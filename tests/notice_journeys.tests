@@ -4,14 +4,13 @@ import forwarder {
   NoticeReason, Segment, Outcome,
 }
 import tasks
-import ./lab { asking_via, endpoint_of, start_lab, table_of }
+import ./lab {
+  asking_via, dialed, endpoint_of, listen, standby_of, start_lab, table_of, take_down, with_standby,
+}
 
 with forwarder
 
-fn were_sends_to(ids: [HostId]) -> Bool {
-  NextHop.send.calls.map(call => Endpoint { host: call.args.host, port: call.args.port })
-    == ids.map(id => endpoint_of(id))
-}
+fn were_sends_to(ids: [HostId]) -> Bool { dialed() == ids.map(id => endpoint_of(id)) }
 
 fn learns(dropped_by: HostId, reason: NoticeReason, host_id: HostId, excerpt: [u8]) -> Outcome {
   :notice(Notice { dropped_by, reason, host_id, excerpt })
@@ -149,8 +148,24 @@ type Small = u8 where it <= 8
 data Stop { host: LabHost, marks: Bool, strips: Bool }
 type Stops = List<Stop> where 1 <= it.size <= 255
 
-// The relay `forgetful` lacks the host `forgotten` in its table, and the host `down` is down.
-data Faults { forgetful: LabHost, forgotten: LabHost, down: LabHost? }
+type Links = no_standby | both_up | first_down | standby_down
+
+// The relay `forgetful` lacks the host `forgotten` in its table, and the host `down` is down at all
+// of its endpoints. `links` is for hosts 1 to 4.
+data Faults { forgetful: LabHost, forgotten: LabHost, down: LabHost?, links: [Links; 4] }
+
+fn Faults.set_up_lab(self) -> HostTable {
+  var hosts = start_lab()
+  for i, links in @links {
+    id = HostId(i + 1)
+    if links is not :no_standby { hosts[id] = with_standby(endpoint_of(id), standby_of(id)) }
+    if links is not :standby_down { listen(id, standby_of(id)) }
+    if links is :first_down { take_down([endpoint_of(id)]) }
+  }
+
+  if @down is some(id) { take_down([endpoint_of(id), standby_of(id)]) }
+  hosts
+}
 
 fn Faults.between(self, from: HostId, to: HostId) -> DropReason? {
   if from == @forgetful and to == @forgotten { return :unknown_host(to) }
@@ -167,6 +182,26 @@ fn Faults.walk(self, route: [HostId]) -> (List<HostId>, DropReason?) {
   (copy route[1..], none)
 }
 
+// The endpoints that are dialed on that walk, in order.
+fn Faults.dials(self, route: [HostId]) -> List<Endpoint> {
+  var dials = List<Endpoint>()
+  for at in 1..route.size {
+    to = route[at]
+    fault = @between(route[at - 1], to)
+    if fault is :unknown_host(_) { break }
+
+    dials.push(endpoint_of(to))
+    links = @links[to - 1]
+    if links is :first_down or (fault is not none and links is not :no_standby) {
+      dials.push(standby_of(to))
+    }
+
+    if fault is not none { break }
+  }
+
+  dials
+}
+
 // The model walks a list of ids out and back, and never writes a header.
 test "replies and notices agree with a plain walk back" (
   stops: Stops,
@@ -176,16 +211,17 @@ test "replies and notices agree with a plain walk back" (
 ) {
   size = min((stops.find_where(stop => stop.strips) else stops.size) + 2, stops.size)
   route = stops[..size].map(stop => HostId(stop.host))
-  (reached, fault) = faults.walk(route.first_items(Int(budget) + 1))
+  way_out = route.first_items(Int(budget) + 1)
+  (reached, fault) = faults.walk(way_out)
   drop = if reached.size == budget { DropReason.budget_spent } else { fault }
   way_back = route[..reached.size + 1].reversed()
   (reached_back, fault_back) = faults.walk(way_back)
+  dials = faults.dials(way_out) + faults.dials(way_back)
 
-  hosts = start_lab()
+  hosts = faults.set_up_lab()
   var own_table = copy hosts
   _ = own_table.swap_remove(faults.forgotten)
   own_tables = Map.of_pairs([(HostId(faults.forgetful), own_table)])
-  if faults.down is some(id) { NextHop.take_down(hosts[id].host, hosts[id].port) }
   segments =
     stops.map(stop => Segment { host_id: stop.host, marks: stop.marks, strips: stop.strips })
   message = Header { segments, budget, kind: :asks_for_notice }.encode(payload)
@@ -199,6 +235,7 @@ test "replies and notices agree with a plain walk back" (
     reply = arrived.way_back() else panic("there's no way back")
     back = forwarder.follow(hosts, reply.encode("ok"), NextHop.send, own_tables)
     expect back.reached == reached_back and back.notice is none
+    expect dialed() == dials
     if fault_back is some(broken) {
       expect back.ending == :dropped(broken, :not_owed)
     } else {
@@ -208,6 +245,7 @@ test "replies and notices agree with a plain walk back" (
     return
   }
 
+  expect dialed() == dials
   if reached_back.is_empty() {
     expect journey.ending
       == :dropped(reason, if reached.is_empty() { :not_owed } else { :not_sent })
