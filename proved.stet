@@ -52,13 +52,12 @@ pub fn relay_without_sending(
   own_id: HostId,
   hosts: HostTable,
   message: [u8],
-  first_answer: NextHop.send,
-  later_answer: NextHop.send,
+  answers: [NextHop.send],
 ) -> Outcome {
   claim terminates
 
-  var answer = first_answer
-  forwarder.forward(own_id, hosts, message, (_, _, _) => replace(edit answer, later_answer))
+  var unused = copy answers
+  forwarder.forward(own_id, hosts, message, (_, _, _) => unused.pop() else :failed)
 }
 
 // `forward` can't make claims about a function that it's passed, so its laws are here, on the call
@@ -66,26 +65,46 @@ pub fn relay_without_sending(
 pub fn relay(own_id: HostId, hosts: HostTable, message: [u8]) -> Outcome {
   spec is_ours = is_for(own_id, message)
   spec goes_on = is_ours and can_advance(message) and hosts.has(next_host_id(message))
-  spec message_sends = if goes_on { 1 } else { 0 }
   spec can_notify = awaits_notice(message) and hosts.has(previous_host_id(message))
+  spec message_tries = if goes_on { endpoint_count(hosts, next_host_id(message)) } else { 0 }
+  spec notice_tries = if can_notify { endpoint_count(hosts, previous_host_id(message)) } else { 0 }
 
-  // It sends the message once if it can. The only other send is of a notice that's owed.
-  claim NextHop.send.calls.size
-    == message_sends + if can_notify and is_owed(message, result) { 1 } else { 0 }
+  // It tries the next host's endpoints until a send doesn't fail. The only other sends are of a
+  // notice that's owed, which tries the previous host's in the same way.
+  claim if can_notify and is_owed(message, result) {
+    has_tried(message_tries, notice_tries)
+  } else if goes_on {
+    has_tried(0, message_tries)
+  } else {
+    NextHop.send never called
+  }
 
-  // Inside `before`, the count is of the earlier sends. So the message's own send comes first.
+  // With no standbys, that's one send for the message, and one for its notice.
+  claim if (every _, endpoint in hosts { endpoint.standby is none }) {
+    NextHop.send.calls.size
+      == (if goes_on { 1 } else { 0 }) + if can_notify and is_owed(message, result) { 1 } else { 0 }
+  }
+
+  // Inside `before`, the count is of the earlier sends. So the message's own sends come first.
   claim before NextHop.send(host, port, leaving) {
-    if NextHop.send.calls.size < message_sends {
-      is_entry(hosts, next_host_id(message), host, port) and is_rewrite(message, leaving)
+    if NextHop.send.calls.size < message_tries {
+      is_entry(hosts, next_host_id(message), NextHop.send.calls.size, host, port)
+        and is_rewrite(message, leaving)
     }
   }
 
   // A notice goes to the host before this one, and what it says is true.
   claim before NextHop.send(host, port, leaving) {
-    if NextHop.send.calls.size >= message_sends {
+    if NextHop.send.calls.size >= message_tries {
       is_ours
         and awaits_notice(message)
-        and is_entry(hosts, previous_host_id(message), host, port)
+        and is_entry(
+          hosts,
+          previous_host_id(message),
+          NextHop.send.calls.size - message_tries,
+          host,
+          port,
+        )
         and if message[3] == 0 {
           is_notice_for(message, 1, own_id, 1, leaving)
         } else if goes_on {
@@ -110,13 +129,23 @@ pub fn relay(own_id: HostId, hosts: HostTable, message: [u8]) -> Outcome {
     }
   }
 
-  // A second send is only ever the notice for a first that failed, which wasn't itself a notice.
+  // Nothing is doubled, since a send only ever follows ones that are known to have failed.
+  claim before NextHop.send(_, _, _) {
+    every NextHop.send(_) returned answer { answer is :failed }
+  }
+
+  claim NextHop.send.calls.size <= 4
+
+  // A later send has the same bytes as the one before it, unless it's the first of the notice for
+  // a message that failed, which wasn't itself a notice.
   claim before NextHop.send(_, _, leaving) {
-    NextHop.send never called
-      or (NextHop.send.calls.size == 1
-        and NextHop.send returned :failed
-        and not is_notice(message)
-        and is_notice(leaving))
+    if NextHop.send called {
+      if NextHop.send.calls.size == message_tries {
+        not is_notice(message) and is_notice(leaving)
+      } else {
+        last NextHop.send(_, _, earlier) returned :failed and earlier == leaving
+      }
+    }
   }
 
   // A relay never sends what the next one would refuse to read.
@@ -142,9 +171,10 @@ pub fn relay(own_id: HostId, hosts: HostTable, message: [u8]) -> Outcome {
     == (is_ours and can_end(message) and is_notice(message) and not is_unreadable(message))
 
   // The outcome is true. No two reasons fit the same call, so this also settles which comes first.
-  claim (result is :forwarded(_)) == (goes_on and NextHop.send.calls[0].result is :sent)
+  claim (result is :forwarded(_))
+    == (goes_on and NextHop.send.calls.size <= message_tries and last NextHop.send returned :sent)
   claim (result is :dropped(_, _) | :delivered(_, _) | :notice(_))
-    == (not goes_on or NextHop.send.calls[0].result is :failed)
+    == (not goes_on or have_failed(message_tries))
   claim match result {
     :forwarded(id) | :unconfirmed(id) => can_advance(message) and id == next_host_id(message)
     :delivered(header, payload) => can_deliver(message) and is_delivery(message, header, payload)
@@ -157,7 +187,7 @@ pub fn relay(own_id: HostId, hosts: HostTable, message: [u8]) -> Outcome {
     :dropped(:unknown_host(id), _) =>
       is_ours and can_advance(message) and id == next_host_id(message) and not hosts.has(id)
     :dropped(:send_failed(id), _) =>
-      goes_on and NextHop.send.calls[0].result is :failed and id == next_host_id(message)
+      goes_on and have_failed(message_tries) and id == next_host_id(message)
     :dropped(:unreadable_notice, _) => is_ours and is_unreadable(message)
   }
 
@@ -168,7 +198,7 @@ pub fn relay(own_id: HostId, hosts: HostTable, message: [u8]) -> Outcome {
     } else if not can_notify {
       status is :not_sent
     } else {
-      match NextHop.send.calls[message_sends].result {
+      match NextHop.send.calls[NextHop.send.calls.size - 1].result {
         :sent => status is :sent
         :failed => status is :not_sent
         :timed_out | :canceled | :malformed => status is :unconfirmed
@@ -191,6 +221,26 @@ spec fn previous_host_id(message: [u8]) -> HostId {
   host_at(message, Int(message[2]) - 1)
 }
 
-spec fn is_entry(hosts: HostTable, id: HostId, host: Host, port: Port) -> Bool {
-  hosts.get(id) is some(endpoint) and endpoint.host == host and endpoint.port == port
+spec fn endpoint_count(hosts: HostTable, id: HostId) -> Int {
+  if hosts.get(id) is some(endpoint) and endpoint.standby is not none { 2 } else { 1 }
+}
+
+// Whether this is the host's first endpoint, if `index` is 0, or its standby, if it's 1.
+spec fn is_entry(hosts: HostTable, id: HostId, index: Int, host: Host, port: Port) -> Bool {
+  endpoint = hosts.get(id) else return false
+  if index == 0 { return endpoint.host == host and endpoint.port == port }
+  index == 1 and endpoint.standby is some(standby) and standby.host == host and standby.port == port
+}
+
+// Whether, after `earlier` sends, it made from 1 to `tries` more, and didn't stop at a failure
+// while it had a try left.
+spec fn has_tried(earlier: Int, tries: Int) -> Bool {
+  earlier < NextHop.send.calls.size <= earlier + tries
+    and if last NextHop.send returned :failed { NextHop.send.calls.size == earlier + tries }
+}
+
+// Whether the first `count` sends were all made, and all failed.
+spec fn have_failed(count: Int) -> Bool {
+  NextHop.send.calls.size >= count
+    and every i in 0..count { NextHop.send.calls[i].result is :failed }
 }
