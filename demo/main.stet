@@ -1,6 +1,6 @@
 // Four hosts on this machine pass a message along over UDP. They take turns in one task, where
 // real ones would each call `receive` and `forward` in a loop.
-import forwarder { Endpoint, Header, HostId, HostTable, NextHop, Segment }
+import forwarder { Endpoint, Header, HostId, HostTable, NextHop, Segment, Standby }
 import net
 import tasks
 
@@ -77,10 +77,17 @@ fn converse(hosts: HostTable, sockets: [net.Socket], header: Header) {
 fn pass_along(hosts: HostTable, sockets: [net.Socket], first: HostId, start: [u8]) -> Header? {
   var here = first, message = copy start
   loop {
-    next = match forwarder.forward(here, hosts, message, NextHop.send) {
+    // An outcome names only the host, so this notes which of its endpoints were dialed.
+    var dialed = List<Endpoint>()
+    outcome = forwarder.forward(here, hosts, message, (host, port, bytes) => {
+      dialed.push(Endpoint { host, port })
+      NextHop.send(host, port, bytes)
+    })
+
+    match outcome {
       :forwarded(id) => {
-        Console.print("  host {here} forwards it to host {id}")
-        id
+        link = if dialed.size > 1 { ", at its standby" } else { "" }
+        Console.print("  host {here} forwards it to host {id}{link}")
       }
       :delivered(arrived, payload) => {
         mark = if arrived.is_marked { "marked" } else { "unmarked" }
@@ -100,7 +107,6 @@ fn pass_along(hosts: HostTable, sockets: [net.Socket], first: HostId, start: [u8
         dropped = Header.decode(message).0
         id = dropped.segments[dropped.pointer - 1].host_id
         Console.print("  host {here} sends a notice to host {id}")
-        id
       }
       :unconfirmed(id) => {
         Console.print("  host {id} may not have got it")
@@ -108,7 +114,7 @@ fn pass_along(hosts: HostTable, sockets: [net.Socket], first: HostId, start: [u8
       }
     }
 
-    here = host_at(sockets, hosts[next])
+    here = host_at(sockets, dialed.last() else panic("nothing was sent"))
     message = receive(sockets[here])
   }
 }
@@ -132,6 +138,8 @@ fn main() {
   var swapped = copy hosts
   swapped[2] = hosts[3]
   swapped[3] = hosts[2]
+  var on_standby = copy hosts
+  on_standby[1] = Endpoint { ..hosts[4], standby: Standby { host: loopback, port: hosts[1].port } }
 
   with NextHop = UdpHops { socket: net.listen_udp(loopback, 0) } {
     Console.print("A route through hosts 0, 2, 1 and 3:")
@@ -152,6 +160,8 @@ fn main() {
     converse(hosts, sockets, with_rules)
     Console.print("Through a host that the socket can't send to, asking for a notice:")
     converse(hosts, sockets, Header { ..cut_off, kind: :asks_for_notice })
+    Console.print("With a first endpoint for host 1 that can't be sent to, a standby and a reply:")
+    converse(on_standby, sockets, plain)
     Console.print("Notices can be forged or lost, so silence proves nothing.")
     Console.print("Older relays refuse the flags that ask for a notice and that make one.")
   }

@@ -45,6 +45,15 @@ Through a host that the socket can't send to, asking for a notice:
   host 2 drops it: the message couldn't be sent to host 4
   host 2 sends a notice to host 0
   host 0 learns that host 2 dropped "hello": send_failed, host 4
+With a first endpoint for host 1 that can't be sent to, a standby and a reply:
+  host 0 forwards it to host 2
+  host 2 forwards it to host 1, at its standby
+  host 1 forwards it to host 3
+  host 3 reads "hello", unmarked
+  host 3 forwards it to host 1, at its standby
+  host 1 forwards it to host 2
+  host 2 forwards it to host 0
+  host 0 reads "ok", unmarked
 Notices can be forged or lost, so silence proves nothing.
 Older relays refuse the flags that ask for a notice and that make one.
 END
