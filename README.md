@@ -55,7 +55,7 @@ Passing `NextHop.send` is what lets the package dial, and it waits for as long a
 
 Your provider has two duties:
 - Call `tasks.mark_side_effect()` before it sends. The package and its fakes can't, since that takes a grant, so `backoff.retry` does repeat a send to the fakes.
-- Answer `:timed_out`, `:canceled` or `:malformed` if a send times out, is canceled or breaks. The outcome is then `:unconfirmed`, since the host may have the message. `:failed` is always reported as a drop, even after a deadline.
+- Answer `:timed_out`, `:canceled` or `:malformed` if a send times out, is canceled or breaks. The outcome is then `:unconfirmed`, since the host may have the message. `:failed` always leads to the host's standby or to a drop, even after a deadline.
 
 A message is `:delivered(header, payload)` when it isn't a notice, its current segment is the last and names this relay, and its budget isn't zero. Nothing is sent. The last segment's mark is applied, and the rest of the header is as it arrived, pointer and budget included.
 
@@ -68,7 +68,7 @@ A drop is `:dropped(reason, notice)`, where `notice` says whether a notice went 
 | `:wrong_host(id)` | Its current segment names the host `id`, which isn't this relay. |
 | `:budget_spent` | Its budget is zero, even at its destination. So a route of n segments needs a budget of n. |
 | `:unknown_host(id)` | The next segment's host isn't in the table. |
-| `:send_failed(id)` | The provider answered `:failed`. |
+| `:send_failed(id)` | The provider answered `:failed`, for any standby too. |
 | `:unreadable_notice` | It's a notice that ends here, and its payload is under 5 bytes or has an unknown reason. |
 
 Headers aren't authenticated, so whoever can reach a relay can send to any host in its table.
@@ -111,7 +111,7 @@ test "the edge replies to the sender" with forwarder {
 }
 ```
 
-A header with `kind: :asks_for_notice` asks to hear of a drop. A relay owes a notice if it drops such a message for a spent budget, an unknown host or a failed send, unless the pointer is 0. It sends the notice at once along the way back, through its own table, and never tries again. So one call of `forward` may send twice. The drop says that the notice was `:not_owed`, `:sent`, `:unconfirmed` or `:not_sent`, which means that its next host is unknown or its send failed.
+A header with `kind: :asks_for_notice` asks to hear of a drop. A relay owes a notice if it drops such a message for a spent budget, an unknown host or a failed send, unless the pointer is 0. It sends the notice at once along the way back, through its own table, and never tries again, except at a standby. The drop says that the notice was `:not_owed`, `:sent`, `:unconfirmed` or `:not_sent`, which means that its next host is unknown or its send failed, at any standby too.
 
 Relays pass a notice on like any message, and dropping one causes no other. At its destination, the outcome is `:notice(notice)`, and never a delivery:
 
@@ -136,6 +136,28 @@ test "the sender learns that the edge is down" with forwarder {
 
 **Older relays refuse the new flags.** They drop a notice, or a message that asks for one, as malformed, and tell nobody.
 
+## Standbys
+An entry may have one `standby`, with its own host and port. If the provider answers `:failed` for the first endpoint, the relay sends the same bytes there at once. That's still one hop. Every send starts with the first endpoint, and replies and notices use standbys too.
+
+```stet
+test "the edge is reached at its standby" with forwarder {
+  var hosts = lab_hosts()
+  hosts[3].standby = forwarder.Standby { host: "edge-b.lab", port: 7001 }
+  NextHop.listen(2, "core.lab", 7000)
+  NextHop.listen(3, "edge-b.lab", 7001)  // Nothing listens at edge.lab.
+
+  journey = forwarder.follow(hosts, greeting(), NextHop.send)
+  expect journey.reached == [2, 3] and journey.ending is :delivered(_, _)
+  expect NextHop.send.calls.map(call => call.args.host) == ["core.lab", "edge.lab", "edge-b.lab"]
+}
+```
+
+**One call of `forward` can make up to four sends:** two for the message, and two for its notice if both of those fail. With no standbys, it makes at most two. Outcomes name only the host's id, so log a failing link in your provider, which sees each send.
+
+**A standby only helps when a send is known to have failed.** After `:timed_out`, `:canceled` or `:malformed`, the host may have the message, so the outcome is `:unconfirmed` and the standby isn't dialed. Nor is it if a link loses what your provider reported as `:sent`, as UDP can.
+
+A table with no standbys needs no edit. A pattern that takes an entry apart needs a `..`, as in `Endpoint { host, port, .. }`.
+
 ## The format
 | Bytes | Field |
 |-|-|
@@ -155,15 +177,16 @@ test "the sender learns that the edge is down" with forwarder {
 
 ## What's proved
 These hold for each call of `forward` with `NextHop.send`, whatever the message, the table and the relay's id (proved.stet). They assume that your provider makes no calls of `NextHop.send` itself.
-- A message is sent exactly once if its header is well formed, its current segment names this relay, it has a next segment, its budget isn't zero and the next host is in the table. Otherwise it isn't sent. A pointer at or past the end always drops it, with nothing sent at all, and so does a current segment that names another host.
-- It's sent to the host and port that the table gives for the next segment.
+- A message is sent if its header is well formed, its current segment names this relay, it has a next segment, its budget isn't zero and the next host is in the table. Otherwise it isn't sent. A pointer at or past the end always drops it, with nothing sent at all, and so does a current segment that names another host.
+- It's sent once to the first endpoint that the table gives for the next segment. Exactly when that send fails and the host has a standby, it's sent once more, to that standby, with the same bytes.
+- A call makes at most four sends, and none after one that didn't fail. With no standbys, it makes at most one for the message and one for its notice.
 - What's sent is what arrived, with the pointer one higher, the budget one lower, and the current segment's mark and strip applied. The payload and all other bytes are unchanged, and the header is still well formed.
 - A message is delivered exactly when its header is well formed, it isn't a notice, its current segment is the last and names this relay, and its budget isn't zero. Nothing is sent then. The payload is the bytes that followed the header, and the header is the one that arrived, with the last segment's mark applied.
-- The only other send is of one notice, exactly when it's owed and the table has the host before this one. It goes to that host. A notice never causes one, and a hop never changes whether a message asks for a notice or is one.
+- The only other sends are of one notice, exactly when it's owed and the table has the host before this one. It goes to that host's first endpoint, and then to its standby by the same rule. A notice never causes one, and a hop never changes whether a message asks for a notice or is one.
 - A notice leaves with the way back of the message as it arrived, one hop along. Its reason and its host are true, it has the start of the dropped payload, and it's at most 5 bytes longer than the message.
 - A notice that ends at this relay, with budget left, is reported exactly when it's readable, with what its bytes say. That needn't be true, since the relay can't tell who wrote them.
 - The way back has exactly the hosts from the current one back to the first, with no rules. A reply on it names each in turn, and has the budget to be delivered unchanged at the first. Whether the tables and sends get it there is up to them.
-- The outcome agrees with what the provider answered, for the message and for its notice, and the reason for a drop is true of the message, as is any host id that it gives. So is the `why` of a malformed header, with the version, flags or segment that it names. If several reasons are true, it's the first in the order that NOTES.md gives.
+- The outcome agrees with what the provider last answered, for the message and for its notice, and the reason for a drop is true of the message, as is any host id that it gives. So is the `why` of a malformed header, with the version, flags or segment that it names. If several reasons are true, it's the first in the order that NOTES.md gives.
 - Decoding accepts exactly the well-formed headers, and encoding one again gives back the same bytes. Decoding also undoes encoding, and it refuses a header with the same `why` as a relay does.
 - No message makes a relay panic, short of running out of memory, or loop forever. That doesn't cover your provider, which may do either.
 
@@ -175,7 +198,7 @@ Checked at run time: a `Header` that you build with more than 255 segments panic
 
 Only tested:
 - The wording of each reason.
-- Journeys of several hops, and those of their notices and replies, including ones that run at the same time while sends are lost or late.
+- Journeys of several hops, with standbys or without, and those of their notices and replies, including ones that run at the same time while sends are lost or late.
 - The fake next hops and `follow`.
 - That `backoff.retry` doesn't repeat a send by the demo's provider or the one on this page, and that a caller's deadline ends a stuck send.
 - The rest of the demo. Sends that succeed or are refused are tried on real sockets, and those that break off only on a simulated network.

@@ -57,8 +57,8 @@ for two in $places; do
 done > "$folder/passed"
 echo 'core.lab:7000 edge.lab:7000' | diff - "$folder/passed"
 
-# The examples of a reply and a notice.
+# The examples of a reply, a notice and a standby.
 example 1 > src/main.stet
-{ example 3; echo; example 4; } > src/main.tests
-test "$(grep -c '^test ' src/main.tests)" = 2
+{ example 3; echo; example 4; echo; example 5; } > src/main.tests
+test "$(grep -c '^test ' src/main.tests)" = 3
 stet test
