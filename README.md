@@ -177,17 +177,31 @@ A table with no standbys needs no edit. A pattern that takes an entry apart need
 
 ## What's proved
 These hold for each call of `forward` with `NextHop.send`, whatever the message, the table and the relay's id (proved.stet). They assume that your provider makes no calls of `NextHop.send` itself.
-- A message is sent if its header is well formed, its current segment names this relay, it has a next segment, its budget isn't zero and the next host is in the table. Otherwise it isn't sent. A pointer at or past the end always drops it, with nothing sent at all, and so does a current segment that names another host.
-- It's sent once to the first endpoint that the table gives for the next segment. Exactly when that send fails and the host has a standby, it's sent once more, to that standby, with the same bytes.
+
+**Here a "send" is a call of `NextHop.send`, and it isn't proved that the call reaches your provider.** Once your deadline has passed or your task is canceled, Stet answers `:canceled` in the provider's place. A message, its copy for a standby or its notice then never leaves, and is reported as `:unconfirmed`, even if your provider's last answer was `:failed` (REVIEWS.md).
+
+Sending:
+- A message is sent exactly when its header is well formed, its current segment names this relay, it has a next segment, its budget isn't zero and the next host is in the table.
+- A pointer at or past the end always drops the message, with nothing sent at all. So does a current segment that names another host.
+- The message is sent once to the next host's first endpoint. Exactly when that send fails and the host has a standby, the same bytes are sent to that standby.
 - A call makes at most four sends, and none after one that didn't fail. With no standbys, it makes at most one for the message and one for its notice.
 - What's sent is what arrived, with the pointer one higher, the budget one lower, and the current segment's mark and strip applied. The payload and all other bytes are unchanged, and the header is still well formed.
-- A message is delivered exactly when its header is well formed, it isn't a notice, its current segment is the last and names this relay, and its budget isn't zero. Nothing is sent then. The payload is the bytes that followed the header, and the header is the one that arrived, with the last segment's mark applied.
-- The only other sends are of one notice, exactly when it's owed and the table has the host before this one. It goes to that host's first endpoint, and then to its standby by the same rule. A notice never causes one, and a hop never changes whether a message asks for a notice or is one.
-- A notice leaves with the way back of the message as it arrived, one hop along. Its reason and its host are true, it has the start of the dropped payload, and it's at most 5 bytes longer than the message.
-- A notice that ends at this relay, with budget left, is reported exactly when it's readable, with what its bytes say. That needn't be true, since the relay can't tell who wrote them.
-- The way back has exactly the hosts from the current one back to the first, with no rules. A reply on it names each in turn, and has the budget to be delivered unchanged at the first. Whether the tables and sends get it there is up to them.
-- The outcome agrees with what the provider last answered, for the message and for its notice, and the reason for a drop is true of the message, as is any host id that it gives. So is the `why` of a malformed header, with the version, flags or segment that it names. If several reasons are true, it's the first in the order that NOTES.md gives.
-- Decoding accepts exactly the well-formed headers, and encoding one again gives back the same bytes. Decoding also undoes encoding, and it refuses a header with the same `why` as a relay does.
+
+Delivering and replying:
+- A message is delivered exactly when its header is well formed, it isn't a notice, its current segment is the last and names this relay, and its budget isn't zero. Nothing is sent then.
+- A delivery has the payload and the header that arrived, with the last segment's mark applied.
+- The way back has exactly the hosts from the current one back to the first, with no rules. A reply on it names each in turn, and has the budget to be delivered unchanged at the first. Whether it gets there depends on the tables and the sends.
+
+Notices:
+- Besides the message, a relay sends only its notice, exactly when one is owed and the previous host is in the table. It goes to that host's first endpoint, and to its standby if that send fails.
+- A notice never causes another. A hop never changes whether a message asks for a notice or is one.
+- A notice follows the way back of the dropped message. It gives the true reason and host, and the start of the payload, and it's at most 5 bytes longer than the message.
+- A notice that ends at this relay, with budget left, is reported exactly when it's readable. The report is what its bytes say, which needn't be true, since anyone could have written them.
+
+Outcomes and headers:
+- The outcome agrees with the answer to the message's last send, and a notice's status with the answer to the notice's.
+- The reason for a drop is true, and so is any host id, version, flags or segment that it names. If several reasons are true, it's the first in the order that NOTES.md gives.
+- Decoding accepts exactly the well-formed headers, and refuses the others with the same `why` as a relay does. Encoding a decoded message gives back the same bytes, and decoding an encoded one gives back the same header and payload.
 - No message makes a relay panic, short of running out of memory, or loop forever. That doesn't cover your provider, which may do either.
 
 Those proofs stop at your provider, and take its answer on trust. The demo's UDP provider has its own (demo/main.stet), which stop at the socket:
