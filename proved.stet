@@ -1,5 +1,6 @@
 // Laws that span several calls. This file has no "pub module" line, so users can't import it.
 import net { Host, Port }
+import tasks
 import ./forwarder { HostId, HostTable, NextHop, Outcome }
 import ./header { Header, is_encoding, is_first_problem, is_well_formed }
 import ./hop {
@@ -58,6 +59,11 @@ pub fn relay_without_sending(
 
   var unused = copy answers
   forwarder.forward(own_id, hosts, message, (_, _, _) => unused.pop() else :failed)
+}
+
+// A relay that limits its waiting as README.md advises.
+pub fn forward_with_limit(id: HostId, hosts: HostTable, message: [u8], limit: Duration) -> Outcome {
+  tasks.limit_waits(limit, () => forwarder.forward(id, hosts, message, NextHop.send))
 }
 
 // `forward` can't make claims about a function that it's passed, so its laws are here, on the call

@@ -1,0 +1,77 @@
+// Time limits at one relay. `NextHop.send.calls` also lists the sends that Stet answers in the
+// provider's place, so these tests go by what the provider itself was asked.
+import net
+import tasks
+import ./forwarder { Delivery, Endpoint, HostId, HostTable, NextHop, Outcome }
+import ./proved { forward_with_limit }
+import ./tests/lab { hex, with_standby }
+
+// A send that takes `forever` is stuck until it's interrupted.
+data Reply { takes: Duration, answer: NextHop.send }
+
+// Gives these replies in order, and takes any later message at once.
+type SlowHops { replies: List<Reply>, asked: List<Delivery> = [] }
+
+SlowHops is NextHop {
+  fn send(edit self, host: Host, port: net.Port, message: [u8]) -> NextHop.send {
+    reply = @replies.get(@asked.size) else Reply { takes: 0s, answer: :sent }
+    @asked.push(Delivery { to: Endpoint { host, port }, message })
+    if reply.takes > 0s { _ = tasks.sleep(reply.takes) }
+    reply.answer
+  }
+}
+
+fn stuck_then(answer: NextHop.send) -> Reply { Reply { takes: forever, answer } }
+
+const one = Endpoint { host: "one.lab", port: 7000 }
+const three = Endpoint { host: "three.lab", port: 7000 }
+const three_b = Endpoint { host: "three-b.lab", port: 7001 }
+const hosts = Map.of_pairs([(HostId(1), one), (HostId(3), with_standby(three, three_b))])
+
+const arrived = hex("01 03 01 08 02 00000001 00 00000002 00 00000003 00 6869")
+const leaving = hex("01 03 02 07 02 00000001 00 00000002 00 00000003 00 6869")
+const notice = hex("01 02 01 01 04 00000002 00 00000001 00 03 00000003 6869")
+
+fn message_to(to: Endpoint) -> Delivery { Delivery { to, message: leaving } }
+
+test "a send that fails at its limit leads to the standby" {
+  with NextHop = SlowHops { replies: [stuck_then(:failed)] } {
+    expect forward_with_limit(2, hosts, arrived, 50ms) == :forwarded(3)
+    expect NextHop.asked == [message_to(three), message_to(three_b)]
+  }
+}
+
+test "if the standby fails at its limit too, the drop's notice is sent" {
+  with NextHop = SlowHops { replies: [stuck_then(:failed), stuck_then(:failed)] } {
+    expect forward_with_limit(2, hosts, arrived, 50ms) == :dropped(:send_failed(3), :sent)
+    expect NextHop.asked
+      == [message_to(three), message_to(three_b), Delivery { to: one, message: notice }]
+  }
+}
+
+test "with no standby, a send that fails at its limit leads to the notice" {
+  var no_standby = copy hosts
+  no_standby[3] = three
+  with NextHop = SlowHops { replies: [stuck_then(:failed)] } {
+    expect forward_with_limit(2, no_standby, arrived, 50ms) == :dropped(:send_failed(3), :sent)
+    expect NextHop.asked == [message_to(three), Delivery { to: one, message: notice }]
+  }
+}
+
+test "a send that times out at its limit may have arrived, so nothing follows it" {
+  with NextHop = SlowHops { replies: [stuck_then(:timed_out)] } {
+    expect forward_with_limit(2, hosts, arrived, 50ms) == :unconfirmed(3)
+    expect NextHop.asked == [message_to(three)]
+  }
+}
+
+test "the caller's own deadline ends the whole call, and the send that it cuts off is unconfirmed" {
+  start = Clock.monotonic()
+  with NextHop = SlowHops { replies: [stuck_then(:failed)] } {
+    expect tasks.limit_waits(50ms, () => forwarder.forward(2, hosts, arrived, NextHop.send))
+      == :unconfirmed(3)
+    expect NextHop.asked == [message_to(three)]
+  }
+
+  expect Clock.monotonic() - start == 50ms
+}
