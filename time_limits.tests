@@ -1,8 +1,9 @@
 // Time limits at one relay. `NextHop.send.calls` also lists the sends that Stet answers in the
 // provider's place, so these tests go by what the provider itself was asked.
 import net
+import sim
 import tasks
-import ./forwarder { Delivery, Endpoint, HostId, HostTable, NextHop, Outcome }
+import ./forwarder { Delivery, Endpoint, Header, HostId, HostTable, NextHop, Outcome }
 import ./proved { forward_with_limit }
 import ./tests/lab { hex, with_standby }
 
@@ -74,4 +75,31 @@ test "the caller's own deadline ends the whole call, and the send that it cuts o
   }
 
   expect Clock.monotonic() - start == 50ms
+}
+
+// Each send takes no time, or most of the limit, or is stuck. A send only follows ones that failed,
+// so `failures` and `last_answer` cover every run of answers.
+test "a limit changes no send and no outcome, and each send waits for at most the limit" {
+  sim.set_max_delay(0ms)
+  failures = each(0..4)
+  last_answer = each(NextHop.send.sent, :failed, :timed_out, :canceled, :malformed)
+  answers = List.filled(failures, NextHop.send.failed) + [last_answer]
+  waits = answers.map(_ => each(0ms, 40ms, forever))
+  message = Header { ..Header.decode(arrived).0, budget: each(8, 0) }.encode("hi")
+  var table = copy hosts
+  table[1] = each(one, with_standby(one, Endpoint { host: "one-b.lab", port: 7001 }))
+  table[3] = each(three, with_standby(three, three_b))
+
+  var unhurried = SlowHops { replies: answers.map(answer => Reply { takes: 0s, answer }) }
+  outcome = with NextHop = edit unhurried { forwarder.forward(2, table, message, NextHop.send) }
+
+  replies = List.filled_by(answers.size, i => Reply { takes: waits[i], answer: answers[i] })
+  start = Clock.monotonic()
+  with NextHop = SlowHops { replies } {
+    expect forward_with_limit(2, table, message, 50ms) == outcome
+    expect NextHop.asked == unhurried.asked
+  }
+
+  waited = waits.first_items(unhurried.asked.size).sum(wait => min(wait, 50ms).ms())
+  expect Clock.monotonic() - start == Duration.from_ms(waited)
 }
