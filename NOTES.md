@@ -19,6 +19,7 @@
 12. Replies and notices go back through exactly the hosts that the route names before the current one, in reverse order, unless they're dropped or lost.
 13. A standby is dialed only for its own host, after that host's first endpoint has failed, and with exactly the same bytes. It costs no more budget.
 14. A host with no standby is dialed at its one endpoint, and nowhere else.
+15. With a time limit on each send, as README.md advises, every send that these rules call for reaches my provider. The one exception to any of them is my own cancel, or my deadline for the whole call: nothing more is sent after that, and a send that it cuts off is unconfirmed.
 
 ## Other rules
 - If a message has several faults, the reason is the first of these: a malformed header, a pointer past the end, the wrong host, a spent budget, an unknown host, a failed send, an unreadable notice.
@@ -31,7 +32,6 @@
 - A send with no clear answer is never tried again, even at a standby, since a message that did arrive would then be doubled. That goes for a notice too.
 - Every send starts with the first endpoint, whatever happened last time. A standby that's the same as the first endpoint, or as another host's, is dialed like any other.
 - If the standby is dialed, its answer decides the outcome, or the notice's status. So two failures are one drop, with at most one notice, and an unclear answer there is unconfirmed and owes none.
-- A provider that answers `:failed` after the caller's deadline is still asked to send to the standby.
 - A notice may be marked, and may have rules, like any message. Its outcome doesn't show the mark.
 - A notice is read as it stands, even if no relay would have written it: with more than 16 remaining bytes, say, or a spent budget that concerns some other host.
 - A journey's `reached` has the ids that the route names, even where another relay took the message. A hop by a standby counts once, and the journey goes on as the relay that listens there.

@@ -51,11 +51,11 @@ fn main() {
 }
 ```
 
-Passing `NextHop.send` is what lets the package dial, and it waits for as long as your provider does. To set a limit, call `forward` inside `tasks.limit_waits`.
+Passing `NextHop.send` is what lets the package dial, and it waits for as long as your provider does. To set a limit, put it on each send, as "Time limits" shows below.
 
 Your provider has two duties:
 - Call `tasks.mark_side_effect()` before it sends. The package and its fakes can't, since that takes a grant, so `backoff.retry` does repeat a send to the fakes.
-- Answer `:timed_out`, `:canceled` or `:malformed` if a send times out, is canceled or breaks. The outcome is then `:unconfirmed`, since the host may have the message. `:failed` always leads to the host's standby or to a drop, even after a deadline.
+- Answer `:timed_out`, `:canceled` or `:malformed` if a send times out, is canceled or breaks. The outcome is then `:unconfirmed`, since the host may have the message. `:failed` leads to the host's standby, or to a drop if there's none left. But nothing more is sent once you cancel, or your deadline for the whole call passes.
 
 A message is `:delivered(header, payload)` when it isn't a notice, its current segment is the last and names this relay, and its budget isn't zero. Nothing is sent. The last segment's mark is applied, and the rest of the header is as it arrived, pointer and budget included.
 
@@ -158,6 +158,46 @@ test "the edge is reached at its standby" with forwarder {
 
 A table with no standbys needs no edit. A pattern that takes an entry apart needs a `..`, as in `Endpoint { host, port, .. }`.
 
+## Time limits
+Put the limit on each send, and not around `forward`. Then a send that fails at its limit still leads to the standby, and a drop to any notice that it owes, since each gets a new limit.
+
+```stet
+import lab/forwarder { HostId, Outcome }
+
+fn forward_with_limit(id: HostId, hosts: HostTable, message: [u8], limit: Duration) -> Outcome {
+  forwarder.forward(id, hosts, message, (host, port, bytes) => {
+    tasks.limit_waits(limit, () => NextHop.send(host, port, bytes))
+  })
+}
+
+// It can't connect to core.lab, and waits until it's interrupted. It has sent nothing by then.
+type StuckCore {}
+
+StuckCore is NextHop {
+  fn send(self, host: Host, _port: net.Port, _message: [u8]) -> NextHop.send {
+    if host != "core.lab" { return :sent }
+    _ = tasks.sleep(forever)
+    :failed
+  }
+}
+
+test "a link that's stuck connecting gives way to its standby" {
+  var hosts = lab_hosts()
+  hosts[2].standby = forwarder.Standby { host: "core-b.lab", port: 7001 }
+
+  start = Clock.monotonic()
+  with NextHop = StuckCore {} {
+    expect forward_with_limit(own_id, hosts, greeting(), 50ms) == :forwarded(2)
+  }
+
+  expect Clock.monotonic() - start < 100ms
+}
+```
+
+**One call can then wait for four times the limit,** which is 200 ms here, or for twice the limit with no standbys. A limit only interrupts your provider's waits, so that holds if it then answers at once. It should answer `:failed` only if it knows that nothing was sent. The limit has to be above zero, or the provider is never asked.
+
+**Your own cancel, or your deadline for the whole call, stops all further sends,** with this limit or without. Stet then answers `:canceled` in your provider's place. A message, its copy for a standby or its notice that's cut off that way never leaves, and is reported as `:unconfirmed`, even if your provider's last answer was `:failed`.
+
 ## The format
 | Bytes | Field |
 |-|-|
@@ -178,7 +218,7 @@ A table with no standbys needs no edit. A pattern that takes an entry apart need
 ## What's proved
 These hold for each call of `forward` with `NextHop.send`, whatever the message, the table and the relay's id (proved.stet). They assume that your provider makes no calls of `NextHop.send` itself.
 
-**Here a "send" is a call of `NextHop.send`, and it isn't proved that the call reaches your provider.** Once your deadline has passed or your task is canceled, Stet answers `:canceled` in the provider's place. A message, its copy for a standby or its notice then never leaves, and is reported as `:unconfirmed`, even if your provider's last answer was `:failed` (REVIEWS.md).
+**Here a "send" is a call of `NextHop.send`, and it isn't proved that the call reaches your provider.** It doesn't once you cancel, or your deadline for the whole call passes. That it does under a limit on each send is only tested.
 
 Sending:
 - A message is sent exactly when its header is well formed, its current segment names this relay, it has a next segment, its budget isn't zero and the next host is in the table.
@@ -214,6 +254,7 @@ Only tested:
 - The wording of each reason.
 - Journeys of several hops, with standbys or without, and those of their notices and replies, including ones that run at the same time while sends are lost or late.
 - The fake next hops and `follow`.
-- That `backoff.retry` doesn't repeat a send by the demo's provider or the one on this page, and that a caller's deadline ends a stuck send.
+- That `backoff.retry` doesn't repeat a send by the demo's provider or the one on this page.
+- That a limit on each send keeps none from your provider, how long a call then waits, and that a caller's deadline or cancel ends a stuck send.
 - The rest of the demo. Sends that succeed or are refused are tried on real sockets, and those that break off only on a simulated network.
 - That the package needs no grants, that a caller's `uses` list has to name `NextHop.send`, and that the examples on this page run.

@@ -65,6 +65,9 @@ pub type Outcome =
 // Pass `NextHop.send` as `send`. It's a parameter because a package that calls a `dials` operation
 // by itself can only be added as trusted. This way the right to dial stays with the caller, and the
 // package needs no grants.
+//
+// To limit waiting, pass a closure that puts `tasks.limit_waits` around each `NextHop.send`. A
+// limit around the whole call would cut off the standby and the notice too.
 pub fn forward(
   own_id: HostId,
   hosts: HostTable,

@@ -61,9 +61,11 @@ pub fn relay_without_sending(
   forwarder.forward(own_id, hosts, message, (_, _, _) => unused.pop() else :failed)
 }
 
-// A relay that limits its waiting as README.md advises.
+// A relay that limits its waiting as README.md advises. test/readme.sh keeps the two the same.
 pub fn forward_with_limit(id: HostId, hosts: HostTable, message: [u8], limit: Duration) -> Outcome {
-  tasks.limit_waits(limit, () => forwarder.forward(id, hosts, message, NextHop.send))
+  forwarder.forward(id, hosts, message, (host, port, bytes) => {
+    tasks.limit_waits(limit, () => NextHop.send(host, port, bytes))
+  })
 }
 
 // `forward` can't make claims about a function that it's passed, so its laws are here, on the call

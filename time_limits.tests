@@ -77,20 +77,43 @@ test "the caller's own deadline ends the whole call, and the send that it cuts o
   expect Clock.monotonic() - start == 50ms
 }
 
-// Each send takes no time, or most of the limit, or is stuck. A send only follows ones that failed,
-// so `failures` and `last_answer` cover every run of answers.
+test "the caller's cancel or deadline cuts off the later sends, though each has its own limit" {
+  // The caller gives up during the first endpoint's send or the standby's, which then fails.
+  (patience, sends, outcome) = each(
+    (20ms, 1, Outcome.unconfirmed(3)),
+    (70ms, 2, Outcome.dropped(:send_failed(3), :unconfirmed)),
+  )
+
+  with NextHop = SlowHops { replies: [stuck_then(:failed), stuck_then(:failed)] } {
+    expect outcome
+      == if each(true, false) {
+        tasks.limit_waits(patience, () => forward_with_limit(2, hosts, arrived, 50ms))
+      } else {
+        tasks.cancel_when(
+          () => forward_with_limit(2, hosts, arrived, 50ms),
+          () => { _ = tasks.sleep(patience) },
+        )
+      }
+
+    expect NextHop.asked == [message_to(three), message_to(three_b)].first_items(sends)
+  }
+}
+
+// Each send is quick, or takes most of the limit, or is stuck. Even a quick one has to wait, since
+// a fake's instant :timed_out means "ask me again". A send only follows ones that failed, so
+// `failures` and `last_answer` cover every run of answers.
 test "a limit changes no send and no outcome, and each send waits for at most the limit" {
   sim.set_max_delay(0ms)
   failures = each(0..4)
   last_answer = each(NextHop.send.sent, :failed, :timed_out, :canceled, :malformed)
   answers = List.filled(failures, NextHop.send.failed) + [last_answer]
-  waits = answers.map(_ => each(0ms, 40ms, forever))
+  waits = answers.map(_ => each(1ms, 40ms, forever))
   message = Header { ..Header.decode(arrived).0, budget: each(8, 0) }.encode("hi")
   var table = copy hosts
   table[1] = each(one, with_standby(one, Endpoint { host: "one-b.lab", port: 7001 }))
   table[3] = each(three, with_standby(three, three_b))
 
-  var unhurried = SlowHops { replies: answers.map(answer => Reply { takes: 0s, answer }) }
+  var unhurried = SlowHops { replies: answers.map(answer => Reply { takes: 1ms, answer }) }
   outcome = with NextHop = edit unhurried { forwarder.forward(2, table, message, NextHop.send) }
 
   replies = List.filled_by(answers.size, i => Reply { takes: waits[i], answer: answers[i] })

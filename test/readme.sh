@@ -62,3 +62,12 @@ example 1 > src/main.stet
 { example 3; echo; example 4; echo; example 5; } > src/main.tests
 test "$(grep -c '^test ' src/main.tests)" = 3
 stet test
+
+# The example of a time limit, whose function has to be the one that the package tests and proves.
+example 6 > src/main.tests
+grep -q '^test ' src/main.tests
+stet test
+advice() { sed -n 's/^pub //; /^fn forward_with_limit/,/^}/p' "$1"; }
+advice src/main.tests > "$folder/advice"
+test -s "$folder/advice"
+advice "$package/proved.stet" | diff "$folder/advice" -
