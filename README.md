@@ -216,7 +216,7 @@ test "a link that's stuck connecting gives way to its standby" {
 | The rest | The first 16 bytes of the dropped payload, or all of a shorter one |
 
 ## What's proved
-These hold for each call of `forward` with `NextHop.send`, whatever the message, the table and the relay's id (proved.stet). They assume that your provider makes no calls of `NextHop.send` itself.
+These hold for each call of `forward` with `NextHop.send`, and of `forward_with_limit` above, whatever the message, the table, the relay's id and the limit (proved.stet). They assume that your provider makes no calls of `NextHop.send` itself.
 
 **Here a "send" is a call of `NextHop.send`, and it isn't proved that the call reaches your provider.** It doesn't once you cancel, or your deadline for the whole call passes. That it does under a limit on each send is only tested.
 

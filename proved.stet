@@ -69,8 +69,8 @@ pub fn forward_with_limit(id: HostId, hosts: HostTable, message: [u8], limit: Du
 }
 
 // `forward` can't make claims about a function that it's passed, so its laws are here, on the call
-// that a relay makes.
-pub fn relay(own_id: HostId, hosts: HostTable, message: [u8]) -> Outcome {
+// that a relay makes, with a limit on each send or without.
+pub fn relay(own_id: HostId, hosts: HostTable, message: [u8], limit: Duration?) -> Outcome {
   spec is_ours = is_for(own_id, message)
   spec goes_on = is_ours and can_advance(message) and hosts.has(next_host_id(message))
   spec can_notify = awaits_notice(message) and hosts.has(previous_host_id(message))
@@ -215,6 +215,7 @@ pub fn relay(own_id: HostId, hosts: HostTable, message: [u8]) -> Outcome {
     }
   }
 
+  if limit is some(each_send) { return forward_with_limit(own_id, hosts, message, each_send) }
   forwarder.forward(own_id, hosts, message, NextHop.send)
 }
 
