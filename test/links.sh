@@ -1,0 +1,59 @@
+#!/bin/sh
+# Importers copy README.md's test of a table, so it has to fail one that has a bad link.
+set -e
+
+package=$PWD
+folder=$(mktemp -d)
+trap 'rm -r "$folder"' EXIT
+
+stet new "$folder/app" tool empty
+cd "$folder/app"
+stet add "$package" lab/forwarder
+
+# README.md's test, for a lab where host 2 is at two.lab:7000, host 3 at three.lab:7000 and
+# three-b.lab:7001, and host 4 at four.lab:7000.
+awk '/^```/ { inside = /^```stet/ && ++seen == 2; next } inside' "$package/README.md" | sed '
+  s/core\.lab/two.lab/
+  s/^.*edge\.lab.*$/  NextHop.listen(3, "three.lab", 7000)\
+  NextHop.listen(3, "three-b.lab", 7001)\
+  NextHop.listen(4, "four.lab", 7000)/
+  s/lab_hosts/site_hosts/
+  s/greeting()/Header { segments: [HostId(1), 2, 3].map(host_id => Segment { host_id }), budget: 8 }.encode("hello")/
+' > src/main.tests
+grep -q '^test ' src/main.tests
+
+# Prints the entry for "first" or "first,standby", where each is "host:port".
+entry() {
+  echo "$1" | sed -E 's/,(.*)/, standby: Standby { \1 }/
+    s/([a-z.-]+):([0-9]+)/host: "\1", port: \2/g
+    s/.*/Endpoint { & }/'
+}
+
+# Prints its arguments, which are the entries for hosts 2, 3 and 4, if the test passes that table.
+try_table() {
+  cat > src/main.stet <<END
+import lab/forwarder { Endpoint, Header, HostId, HostTable, NextHop, Segment, Standby }
+
+const own_id = 1
+
+fn site_hosts() -> HostTable {
+  Map.of_pairs([(HostId(2), $(entry "$1")), (HostId(3), $(entry "$2")), (HostId(4), $(entry "$3"))])
+}
+
+fn main() {}
+END
+  if stet test > "$folder/output" 2>&1; then
+    echo "$@"
+  else
+    grep -q '^src/main.tests:[0-9]*: failed' "$folder/output"
+  fi
+}
+
+{
+  try_table two.lab:7000 three.lab:7000,three-b.lab:7001 four.lab:7000
+  try_table two.lab:7000 three.lab:7070,three-b.lab:7001 four.lab:7000
+  try_table two.lab:7000 three.lab:7000,four.lab:7000 four.lab:7000
+} > "$folder/passed"
+diff - "$folder/passed" <<'END'
+two.lab:7000 three.lab:7000,three-b.lab:7001 four.lab:7000
+END
