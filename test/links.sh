@@ -49,11 +49,26 @@ END
   fi
 }
 
+# Each link of each host in turn points at its own host, at another, or where nothing listens.
+# Host 3's are tried in pairs, and with no standby.
+three=three.lab:7000,three-b.lab:7001
+places='three.lab:7000 three-b.lab:7001 four.lab:7000 three.lab:7070'
 {
-  try_table two.lab:7000 three.lab:7000,three-b.lab:7001 four.lab:7000
-  try_table two.lab:7000 three.lab:7070,three-b.lab:7001 four.lab:7000
-  try_table two.lab:7000 three.lab:7000,four.lab:7000 four.lab:7000
+  for first in $places; do
+    try_table two.lab:7000 "$first" four.lab:7000
+    for standby in $places; do try_table two.lab:7000 "$first,$standby" four.lab:7000; done
+  done
+
+  for wrong in three.lab:7000 nowhere.lab:7000; do
+    try_table "$wrong" $three four.lab:7000
+    try_table "two.lab:7000,$wrong" $three four.lab:7000
+    try_table two.lab:7000 $three "$wrong"
+    try_table two.lab:7000 $three "four.lab:7000,$wrong"
+  done
 } > "$folder/passed"
+
+# Either of host 3's endpoints may come first.
 diff - "$folder/passed" <<'END'
 two.lab:7000 three.lab:7000,three-b.lab:7001 four.lab:7000
+two.lab:7000 three-b.lab:7001,three.lab:7000 four.lab:7000
 END
