@@ -88,6 +88,8 @@ test "the table reaches the edge by way of the core" with forwarder {
 }
 ```
 
+**That test isn't enough for a table with standbys,** since one good link hides a bad one. Use the one under "Testing each link" too.
+
 If the drop that ends a journey sends a notice, `follow` follows that too, and `journey.notice` has the ids that it `reached` and its own `ending`.
 
 ## Replies and notices
@@ -157,6 +159,57 @@ test "the edge is reached at its standby" with forwarder {
 **A standby only helps when a send is known to have failed.** After `:timed_out`, `:canceled` or `:malformed`, the host may have the message, so the outcome is `:unconfirmed` and the standby isn't dialed. Nor is it if a link loses what your provider reported as `:sent`, as UDP can.
 
 A table with no standbys needs no edit. A pattern that takes an entry apart needs a `..`, as in `Endpoint { host, port, .. }`.
+
+## Testing each link
+**A journey is delivered as long as one link of each host works.** A right standby hides a mistyped first endpoint, and a right first endpoint hides a standby that points at another host. So follow a message over each link alone. Take this table:
+
+```stet
+fn site_hosts() -> HostTable {
+  var hosts = HostTable()
+  hosts[2] = Endpoint { host: "two.lab", port: 7000 }
+  hosts[3] = Endpoint { host: "three.lab", port: 7000 }
+  hosts[3].standby = forwarder.Standby { host: "three-b.lab", port: 7001 }
+  hosts[4] = Endpoint { host: "four.lab", port: 7000 }
+  hosts
+}
+```
+
+The test writes out where the hosts really listen. If it took that from the table, any mistake would be in both.
+
+```stet
+test "each link of each host leads to that host" with forwarder {
+  listeners = [
+    (2, Endpoint { host: "two.lab", port: 7000 }),
+    (3, Endpoint { host: "three.lab", port: 7000 }),
+    (3, Endpoint { host: "three-b.lab", port: 7001 }),
+    (4, Endpoint { host: "four.lab", port: 7000 }),
+  ]
+
+  for (id, at) in listeners { NextHop.listen(forwarder.HostId(id), at.host, at.port) }
+
+  var bad_links = List<Text>()
+  for id, entry in site_hosts() {
+    var links: List<Endpoint> = [Endpoint { host: entry.host, port: entry.port }]
+    if entry.standby is some(standby) {
+      links.push(Endpoint { host: standby.host, port: standby.port })
+    }
+
+    header = Header { segments: [Segment { host_id: own_id }, Segment { host_id: id }], budget: 2 }
+    for link in links {
+      // This table has just the one link, so no other can stand in for it.
+      journey = forwarder.follow(Map.of_pairs([(id, link)]), header.encode("hello"), NextHop.send)
+      if journey.ending is not :delivered(_, _) {
+        bad_links.push("host {id} at {link.host}:{link.port.number()}")
+      }
+    }
+  }
+
+  expect bad_links == []
+
+  // The table leaves out no link, as it would if a standby only repeated its first endpoint.
+  expect Set.of(NextHop.deliveries.map(delivery => delivery.to)).size == listeners.size
+}
+```
 
 ## Time limits
 Put the limit on each send, and not around `forward`. Then a send that fails at its limit still leads to the standby, and a drop to any notice that it owes, since each gets a new limit.

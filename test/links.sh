@@ -1,5 +1,5 @@
 #!/bin/sh
-# Importers copy README.md's test of a table, so it has to fail one that has a bad link.
+# Importers copy README.md's test of each link, so it has to fail any table that has a bad one.
 set -e
 
 package=$PWD
@@ -10,16 +10,9 @@ stet new "$folder/app" tool empty
 cd "$folder/app"
 stet add "$package" lab/forwarder
 
-# README.md's test, for a lab where host 2 is at two.lab:7000, host 3 at three.lab:7000 and
-# three-b.lab:7001, and host 4 at four.lab:7000.
-awk '/^```/ { inside = /^```stet/ && ++seen == 2; next } inside' "$package/README.md" | sed '
-  s/core\.lab/two.lab/
-  s/^.*edge\.lab.*$/  NextHop.listen(3, "three.lab", 7000)\
-  NextHop.listen(3, "three-b.lab", 7001)\
-  NextHop.listen(4, "four.lab", 7000)/
-  s/lab_hosts/site_hosts/
-  s/greeting()/Header { segments: [HostId(1), 2, 3].map(host_id => Segment { host_id }), budget: 8 }.encode("hello")/
-' > src/main.tests
+# In its lab, host 2 is at two.lab:7000, host 3 at three.lab:7000 and three-b.lab:7001, and host 4
+# at four.lab:7000.
+awk '/^```/ { inside = /^```stet/ && ++seen == 7; next } inside' "$package/README.md" > src/main.tests
 grep -q '^test ' src/main.tests
 
 # Prints the entry for "first" or "first,standby", where each is "host:port".

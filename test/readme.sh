@@ -57,14 +57,14 @@ for two in $places; do
 done > "$folder/passed"
 echo 'core.lab:7000 edge.lab:7000' | diff - "$folder/passed"
 
-# The examples of a reply, a notice and a standby.
+# The examples of a reply, a notice, a standby and a test of each link.
 example 1 > src/main.stet
-{ example 3; echo; example 4; echo; example 5; } > src/main.tests
-test "$(grep -c '^test ' src/main.tests)" = 3
+for n in 3 4 5 6 7; do example $n; echo; done > src/main.tests
+test "$(grep -c '^test ' src/main.tests)" = 4
 stet test
 
 # The example of a time limit, whose function has to be the one that the package tests and proves.
-example 6 > src/main.tests
+example 8 > src/main.tests
 grep -q '^test ' src/main.tests
 stet test
 advice() { sed -n 's/^pub //; /^fn forward_with_limit/,/^}/p' "$1"; }
