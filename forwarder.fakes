@@ -19,6 +19,9 @@ pub fn FakeNextHops.take_down(edit self, host: Host, port: Port) {
   _ = @listeners.swap_remove(Endpoint { host, port })
 }
 
+// Use this, and not `NextHop.listeners`, which copies the whole map each time that it's read.
+fn FakeNextHops.listener_at(self, at: Endpoint) -> HostId? { @listeners.get(at) }
+
 pub FakeNextHops is NextHop {
   fn send(edit self, host: Host, port: Port, message: [u8]) -> NextHop.send {
     to = Endpoint { host, port }
@@ -60,7 +63,7 @@ pub fn follow(
   // The last send was the notice's first hop, so its current segment names the host that it's for.
   sent = last_send else panic("a notice was sent with no send")
   id = first_relay(sent.message) catch _ { panic("a notice has no current segment") }
-  listener = NextHop.listeners.get(sent.to)
+  listener = NextHop.listener_at(sent.to)
     else return Journey { ..journey, notice: NoticeJourney { reached: [], ending: :forwarded(id) } }
 
   (back, _) = follow_from(listener, hosts, sent.message, send, own_tables)
@@ -86,7 +89,7 @@ fn follow_from(
     // If nobody listens there by now, no relay reads what was sent.
     if outcome is :forwarded(id)
         and last_send is some(sent)
-        and NextHop.listeners.get(sent.to) is some(listener) {
+        and NextHop.listener_at(sent.to) is some(listener) {
       here = listener
       reached.push(id)
       arrived = sent.message
