@@ -44,3 +44,41 @@ test "a Unix socket ignores its port, so it works with port 0" {
   journey = journey_with_two_at(Endpoint { host: net.socket_at("/run/two.sock"), port: 0 })
   expect journey.reached == [2, 3] and journey.ending is :delivered(_, _)
 }
+
+type HostKind = ordinary | socket | invalid
+
+fn any_kind_of_host() -> (Host, HostKind) {
+  each(
+    (host_named("core-1"), HostKind.ordinary),
+    ("127.0.0.1", :ordinary),
+    ("::1", :ordinary),
+    (net.any_host("core_1.test.lab"), :ordinary),
+    (net.socket_at("/run/two.sock"), :socket),
+    (net.socket_at("two.sock"), :socket),
+    (net.any_named_socket("@two"), :socket),
+    (host_named("core_1"), :invalid),
+    (host_named("core.1"), :invalid),
+    (host_named(""), :invalid),
+    (net.any_host("/run/two.sock"), :invalid),
+    (net.any_named_socket("two"), :invalid),
+  )
+}
+
+test "the fakes take a message just where a real host could, for any kind of host and any port" {
+  (host, kind) = any_kind_of_host()
+  port: net.Port = each(0, 1, 7000, 65_535)
+  is_possible = match kind {
+    :ordinary => port != 0
+    :socket => true
+    :invalid => false
+  }
+
+  NextHop.listen(2, host, port)
+  expect NextHop.send(host, port, "hi") == if is_possible { :sent } else { :failed }
+  expect NextHop.deliveries.size == if is_possible { 1 } else { 0 }
+
+  // Nor does a journey go on from there if a test has its send confirmed.
+  NextHop.send.answer_next(:sent)
+  journey = journey_with_two_at(Endpoint { host, port })
+  expect (journey.ending is :delivered(_, _)) == is_possible
+}
