@@ -34,6 +34,7 @@
 - If the standby is dialed, its answer decides the outcome, or the notice's status. So two failures are one drop, with at most one notice, and an unclear answer there is unconfirmed and owes none.
 - A notice may be marked, and may have rules, like any message. Its outcome doesn't show the mark.
 - A notice is read as it stands, even if no relay would have written it: with more than 16 remaining bytes, say, or a spent budget that concerns some other host.
+- To the fakes, an invalid host is one that Stet has made invalid. They don't judge a name that `net.any_host` lets through. They tell a Unix socket's ports apart, so listen with the port that the table gives.
 - A journey's `reached` has the ids that the route names, even where another relay took the message. A hop by a standby counts once, and the journey goes on as the relay that listens there.
 - If a send of a journey is confirmed but nobody listens at that endpoint, the journey ends at the sender, as `:forwarded`. So does its notice's.
 - A journey doesn't follow a notice whose first send was unconfirmed, though the notice may have arrived.

@@ -76,6 +76,8 @@ Headers aren't authenticated, so whoever can reach a relay can send to any host 
 ## Testing a table offline
 `with forwarder` gives a test fake next hops. They take messages only where you `listen`, which says which host id is at an endpoint. That lasts until you `listen` there again or `take_down`. They compare hosts as text, so spell each one as the table does, and they keep every message that they took in `NextHop.deliveries`.
 
+A send to an invalid host or to port 0 fails, as a real one would, even if you listen there. A Unix socket still works with port 0.
+
 `follow` runs a message along its whole route over those fakes, as if every host were a relay with the table that you pass. To give some relays their own, pass a `Map<HostId, HostTable>` as `own_tables`. It starts at the relay that the current segment names, and after each send it goes on as the relay that listens at that endpoint. So an entry that points at the wrong live host ends the journey in `:dropped(:wrong_host(id), :not_owed)`.
 
 ```stet

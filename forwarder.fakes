@@ -10,9 +10,15 @@ pub shared type FakeNextHops {
   pub readonly deliveries: List<Delivery> = [],
 }
 
-// Puts the relay with this id at an endpoint, in place of any that was there.
+// Puts the relay with this id at an endpoint, in place of any that was there. Where no real host
+// can be, it does nothing, so sends there still fail.
 pub fn FakeNextHops.listen(edit self, id: HostId, host: Host, port: Port) {
-  @listeners[Endpoint { host, port }] = id
+  if can_be_dialed(host, port) { @listeners[Endpoint { host, port }] = id }
+}
+
+// Stet turns every invalid host into "\0". A Unix socket ignores its port.
+fn can_be_dialed(host: Host, port: Port) -> Bool {
+  host != "\0" and (port != 0 or net.is_socket(host))
 }
 
 pub fn FakeNextHops.take_down(edit self, host: Host, port: Port) {
