@@ -1,9 +1,5 @@
 # Notes
 
-## Open questions
-- Should a send that times out, is canceled or breaks off go on to the standby? The ticket says "doesn't go through", but the host may have such a message, and a second copy would break rule 4. So for now only a send that's known to have failed does.
-- May an importer have to add `..` to a pattern? A table's entries are still `Endpoint`s, so the standby is a field of one, and Stet refuses a pattern such as `Endpoint { host, port } = entry` once the record has another field. Code that builds, reads or compares entries needs no edit. Sparing such patterns too would mean keeping the standbys outside the table.
-
 ## Rules that must always hold
 1. A message whose pointer is at or past the end of its list is dropped. It never starts its route again.
 2. A message with no budget left is dropped, even at its destination. Every hop costs exactly one, so the budget never underflows.
@@ -19,7 +15,7 @@
 12. Replies and notices go back through exactly the hosts that the route names before the current one, in reverse order, unless they're dropped or lost.
 13. A standby is dialed only for its own host, after that host's first endpoint has failed, and with exactly the same bytes. It costs no more budget.
 14. A host with no standby is dialed at its one endpoint, and nowhere else.
-15. With a time limit on each send, as README.md advises, every send that these rules call for reaches my provider. The one exception to any of them is my own cancel, or my deadline for the whole call: nothing more is sent after that, and a send that it cuts off is unconfirmed.
+15. With a time limit on each send, as README.md advises, every send that these rules call for reaches my provider, until I cancel or my deadline for the whole call passes. Nothing more is sent after that, and a send that's cut off that way is unconfirmed.
 
 ## Other rules
 - If a message has several faults, the reason is the first of these: a malformed header, a pointer past the end, the wrong host, a spent budget, an unknown host, a failed send, an unreadable notice.

@@ -160,7 +160,7 @@ test "the edge is reached at its standby" with forwarder {
 
 **A standby only helps when a send is known to have failed.** After `:timed_out`, `:canceled` or `:malformed`, the host may have the message, so the outcome is `:unconfirmed` and the standby isn't dialed. Nor is it if a link loses what your provider reported as `:sent`, as UDP can.
 
-A table with no standbys needs no edit. A pattern that takes an entry apart needs a `..`, as in `Endpoint { host, port, .. }`.
+A table with no standbys needs no edit, but an older program may need one where it takes an entry apart. A pattern needs a `..`, as in `Endpoint { host, port, .. }`. A program that writes entries as CSV gains a `standby` column, and can't write a standby in it, so it fails once a host has one.
 
 ## Testing each link
 **A journey is delivered as long as one link of each host works.** A right standby hides a mistyped first endpoint, and a right first endpoint hides a standby that points at another host. So follow a message over each link alone. Take this table:
@@ -230,6 +230,7 @@ type StuckCore {}
 
 StuckCore is NextHop {
   fn send(self, host: Host, _port: net.Port, _message: [u8]) -> NextHop.send {
+    tasks.mark_side_effect()
     if host != "core.lab" { return :sent }
     _ = tasks.sleep(forever)
     :failed
