@@ -77,6 +77,9 @@ pub fn relay(own_id: HostId, hosts: HostTable, message: [u8], limit: Duration?) 
   spec message_tries = if goes_on { endpoint_count(hosts, next_host_id(message)) } else { 0 }
   spec notice_tries = if can_notify { endpoint_count(hosts, previous_host_id(message)) } else { 0 }
 
+  // `must not panic` covers `forward`, and this adds the limit around each send.
+  claim never panics
+
   // It tries the next host's endpoints until a send doesn't fail. The only other sends are of a
   // notice that's owed, which tries the previous host's in the same way.
   claim if can_notify and is_owed(message, result) {
