@@ -12,7 +12,8 @@ stet add "$package" lab/forwarder
 
 # In its lab, host 2 is at two.lab:7000, host 3 at three.lab:7000 and three-b.lab:7001, and host 4
 # at four.lab:7000.
-awk '/^```/ { inside = /^```stet/ && ++seen == 7; next } inside' "$package/README.md" > src/main.tests
+awk '/^```/ { inside = /^```stet/ && ++seen == 7; next } inside' "$package/README.md" \
+  > src/main.tests
 grep -q '^test ' src/main.tests
 
 # Prints the entry for "first" or "first,standby", where each is "host:port".

@@ -36,7 +36,7 @@ fn cost_of(hosts: HostTable, own_tables: Map<HostId, HostTable>, route: [HostId]
   costs.min() else panic("nothing was measured")
 }
 
-test "a journey costs no more for the hosts, listeners and deliveries that it has nothing to do with" {
+test "a journey costs no more for other hosts, listeners, tables or earlier deliveries" {
   // It's delivered, or else dropped at an unknown host and its notice comes back.
   route = [HostId(1), 2, 3, each(4, 0)]
   var hosts = HostTable(), own_tables = Map<HostId, HostTable>()
