@@ -1,11 +1,9 @@
 // Journeys to where no real host can be, with each host told to listen wherever the table says.
-import forwarder { Endpoint, Header, HostId, HostTable, Journey, NextHop, Segment }
+import forwarder { Endpoint, HostId, Journey, NextHop }
 import net
-import ./lab { dialed, listen, with_standby }
+import ./lab { dialed, endpoint_of, header_via, journey_of, listen, standby_of, with_standby }
 
 with forwarder
-
-const three = Endpoint { host: "three.lab", port: 7000 }
 
 // An underscore can't be interpolated into a host, so the name core_1 makes an invalid one.
 fn host_named(name: Str) -> Host { "{name}.test.lab" }
@@ -15,14 +13,13 @@ fn impossible_endpoint() -> Endpoint {
 }
 
 fn journey_with_two_at(entry: Endpoint) -> Journey {
-  hosts = Map.of_pairs([(HostId(2), entry), (HostId(3), three)])
+  hosts = Map.of_pairs([(HostId(2), entry), (HostId(3), endpoint_of(3))])
   for id, endpoint in hosts {
     listen(id, endpoint)
     if endpoint.standby is some(standby) { NextHop.listen(id, standby.host, standby.port) }
   }
 
-  header = Header { segments: [HostId(1), 2, 3].map(host_id => Segment { host_id }), budget: 8 }
-  forwarder.follow(hosts, header.encode("hi"), NextHop.send)
+  journey_of(hosts, header_via([1, 2, 3]))
 }
 
 test "a send to port 0 or to an invalid host fails" {
@@ -33,11 +30,11 @@ test "a send to port 0 or to an invalid host fails" {
 
 test "it leads to the standby, like any other failed send" {
   first = impossible_endpoint()
-  standby = Endpoint { host: "two-b.lab", port: 7001 }
+  standby = standby_of(2)
   journey = journey_with_two_at(with_standby(first, standby))
   expect journey.reached == [2, 3] and journey.ending is :delivered(_, _)
-  expect dialed() == [first, standby, three]
-  expect NextHop.deliveries.map(delivery => delivery.to) == [standby, three]
+  expect dialed() == [first, standby, endpoint_of(3)]
+  expect NextHop.deliveries.map(delivery => delivery.to) == [standby, endpoint_of(3)]
 }
 
 test "a Unix socket ignores its port, so it works with port 0" {

@@ -1,11 +1,12 @@
 // Journeys of messages that ask for a notice, and of the notices that come back.
 import forwarder {
   DropReason, Endpoint, Header, HostId, HostTable, Journey, NextHop, Notice, NoticeJourney,
-  NoticeReason, Segment, Outcome,
+  NoticeReason, Outcome, Segment,
 }
 import tasks
 import ./lab {
-  asking_via, dialed, endpoint_of, listen, standby_of, start_lab, table_of, take_down, with_standby,
+  dialed, endpoint_of, header_via, journey_of, listen, standby_of, start_lab, table_of, take_down,
+  with_standby,
 }
 
 with forwarder
@@ -17,8 +18,7 @@ fn learns(dropped_by: HostId, reason: NoticeReason, host_id: HostId, excerpt: [u
 }
 
 fn journey_with_budget(budget: u8) -> Journey {
-  message = Header { ..asking_via([1, 2, 3, 4]), budget }.encode("hi")
-  forwarder.follow(start_lab(), message, NextHop.send)
+  journey_of(start_lab(), header_via([1, 2, 3, 4], budget, kind: :asks_for_notice))
 }
 
 test "the sender learns where the budget ran out" {
@@ -48,9 +48,9 @@ test "nor has one that never leaves its sender" {
 
 test "the sender learns which host is down, and which message was dropped" {
   hosts = start_lab()
-  NextHop.take_down(hosts[4].host, hosts[4].port)
-  header = asking_via([1, 2, 3, 4])
-  expect forwarder.follow(hosts, header.encode("abcdefghijklmnopqrst"), NextHop.send) == Journey {
+  take_down([endpoint_of(4)])
+  header = header_via([1, 2, 3, 4], kind: :asks_for_notice)
+  expect journey_of(hosts, header, "abcdefghijklmnopqrst") == Journey {
     reached: [2, 3],
     message: Header { ..header, pointer: 2, budget: 6 }.encode("abcdefghijklmnopqrst"),
     ending: :dropped(:send_failed(4), :sent),
@@ -65,7 +65,7 @@ test "the sender learns which host is down, and which message was dropped" {
 
 test "a notice is dropped where the way back is broken, and causes no other" {
   own_tables = Map.of_pairs([(HostId(2), table_of([3]))])
-  message = asking_via([1, 2, 3, 9]).encode("hi")
+  message = header_via([1, 2, 3, 9], kind: :asks_for_notice).encode("hi")
   journey = forwarder.follow(start_lab(), message, NextHop.send, own_tables)
   expect journey.reached == [2, 3] and journey.ending == :dropped(:unknown_host(9), :sent)
   expect journey.notice
@@ -77,7 +77,7 @@ test "a notice goes on as the relay that listens where the dropping relay's tabl
   var astray = table_of([2])
   astray[2] = endpoint_of(4)
   own_tables = Map.of_pairs([(HostId(3), astray)])
-  message = asking_via([1, 2, 3, 9]).encode("hi")
+  message = header_via([1, 2, 3, 9], kind: :asks_for_notice).encode("hi")
   expect forwarder.follow(start_lab(), message, NextHop.send, own_tables).notice
     == NoticeJourney { reached: [2], ending: :dropped(:wrong_host(2), :not_owed) }
   expect were_sends_to([2, 3, 4])
@@ -91,22 +91,22 @@ test "a notice that's unconfirmed or not sent isn't followed" {
 
   NextHop.send.answer_next(:sent)
   NextHop.send.answer_next(answer)
-  journey = forwarder.follow(start_lab(), asking_via([1, 2, 9]).encode("hi"), NextHop.send)
+  journey = journey_of(start_lab(), header_via([1, 2, 9], kind: :asks_for_notice))
   expect journey.ending == ending and journey.notice is none
   expect were_sends_to([2, 1])
 }
 
 test "a notice that's confirmed where nobody listens isn't read" {
   hosts = start_lab()
-  NextHop.take_down(hosts[1].host, hosts[1].port)
+  take_down([endpoint_of(1)])
   for _ in 0..2 { NextHop.send.answer_next(:sent) }
-  expect forwarder.follow(hosts, asking_via([1, 2, 9]).encode("hi"), NextHop.send).notice
+  expect journey_of(hosts, header_via([1, 2, 9], kind: :asks_for_notice)).notice
     == NoticeJourney { reached: [], ending: :forwarded(1) }
 }
 
 test "a notice has the budget to come back along the longest route" {
   ids = List.filled_by(255, i => HostId(1 + i % 4))
-  message = Header { ..asking_via(ids), budget: 254 }.encode("hi")
+  message = header_via(ids, budget: 254, kind: :asks_for_notice).encode("hi")
   expect forwarder.follow(start_lab(), message, NextHop.send).notice
     == NoticeJourney { reached: ids[..254].reversed(), ending: learns(3, :budget_spent, 3, "hi") }
 }
@@ -114,14 +114,11 @@ test "a notice has the budget to come back along the longest route" {
 test "whatever is lost or late, each message causes at most one notice, which is its own" {
   hosts = start_lab()
   payloads = ["a", "b", "c"]
-  header = asking_via([1, 2, 3, 9])
+  header = header_via([1, 2, 3, 9], kind: :asks_for_notice)
   journeys = simulate(
     () => tasks.map(
       payloads,
-      payload => tasks.limit_waits(
-        5s,
-        () => forwarder.follow(hosts, header.encode(payload), NextHop.send),
-      ),
+      payload => tasks.limit_waits(5s, () => journey_of(hosts, header, payload)),
     )
   )
 
@@ -233,7 +230,7 @@ test "replies and notices agree with a plain walk back" (
     expect journey.notice is none
 
     reply = arrived.way_back() else panic("there's no way back")
-    back = forwarder.follow(hosts, reply.encode("ok"), NextHop.send, own_tables)
+    back = journey_of(hosts, reply, "ok", own_tables)
     expect back.reached == reached_back and back.notice is none
     expect dialed() == dials
     if fault_back is some(broken) {

@@ -1,19 +1,11 @@
 // Notices at one relay, worked by hand.
-import forwarder {
-  Endpoint, Header, HostId, HostTable, NextHop, Notice, NoticeReason, NoticeStatus, Outcome,
-}
-import ./lab { asking_via, endpoint_of, hex, start_lab }
+import forwarder { Header, HostId, HostTable, NextHop, Notice, NoticeReason, NoticeStatus, Outcome }
+import ./lab { Send, dialed, endpoint_of, header_via, hex, sends, start_lab }
 
 with forwarder
 
 fn outcome_at(id: HostId, message: [u8]) -> Outcome {
   forwarder.forward(id, start_lab(), message, NextHop.send)
-}
-
-fn sends() -> List<(Endpoint, List<u8>)> {
-  NextHop.send.calls.map(
-    call => (Endpoint { host: call.args.host, port: call.args.port }, call.args.message)
-  )
 }
 
 fn to_unknown_host(flags: Str) -> List<u8> {
@@ -22,9 +14,9 @@ fn to_unknown_host(flags: Str) -> List<u8> {
 
 test "a drop for an unknown host sends a notice back, with no mark and no rules" {
   expect outcome_at(3, to_unknown_host("03")) == :dropped(:unknown_host(9), :sent)
-  expect sends() == [
-    (endpoint_of(2), hex("01 03 01 02 04 00000003 00 00000002 00 00000001 00 02 00000009 6869")),
-  ]
+
+  notice = hex("01 03 01 02 04 00000003 00 00000002 00 00000001 00 02 00000009 6869")
+  expect sends() == [Send { to: endpoint_of(2), message: notice }]
 }
 
 test "no notice is owed for a message that doesn't ask, for a notice, or for one that says both" {
@@ -37,7 +29,7 @@ test "no notice is owed for a message that doesn't ask, for a notice, or for one
 }
 
 test "no notice is owed for the wrong host, a pointer past the end or a header that's cut short" {
-  header = Header { ..asking_via([1, 2, 3]), pointer: 1 }
+  header = header_via([1, 2, 3], pointer: 1, kind: :asks_for_notice)
   past = Header { ..header, pointer: 3 }
   expect outcome_at(3, header.encode("hi")) == :dropped(:wrong_host(2), :not_owed)
   expect outcome_at(3, past.encode("hi")) == :dropped(:pointer_past_end, :not_owed)
@@ -47,18 +39,20 @@ test "no notice is owed for the wrong host, a pointer past the end or a header t
 }
 
 test "a sender owes itself no notice" {
-  spent = Header { ..asking_via([1, 2]), budget: 0 }
+  spent = header_via([1, 2], budget: 0, kind: :asks_for_notice)
   expect outcome_at(1, spent.encode("hi")) == :dropped(:budget_spent, :not_owed)
-  expect outcome_at(1, asking_via([1, 9]).encode("hi")) == :dropped(:unknown_host(9), :not_owed)
+  expect outcome_at(1, header_via([1, 9], kind: :asks_for_notice).encode("hi"))
+    == :dropped(:unknown_host(9), :not_owed)
   expect NextHop.send never called
 
   NextHop.send.answer_next(:failed)
-  expect outcome_at(1, asking_via([1, 2]).encode("hi")) == :dropped(:send_failed(2), :not_owed)
+  expect outcome_at(1, header_via([1, 2], kind: :asks_for_notice).encode("hi"))
+    == :dropped(:send_failed(2), :not_owed)
   expect NextHop.send.calls.size == 1
 }
 
 fn at_third_of_four() -> List<u8> {
-  Header { ..asking_via([1, 2, 3, 4]), pointer: 2 }.encode("hi")
+  header_via([1, 2, 3, 4], pointer: 2, kind: :asks_for_notice).encode("hi")
 }
 
 test "an unconfirmed send owes no notice" {
@@ -79,8 +73,9 @@ test "a drop keeps its own reason whatever becomes of the notice, which isn't tr
   NextHop.send.answer_next(:failed)
   NextHop.send.answer_next(answer)
   expect outcome_at(3, at_third_of_four()) == :dropped(:send_failed(4), status)
-  expect sends().map(send => send.0) == [endpoint_of(4), endpoint_of(2)]
-  expect sends()[1].1 == hex("01 03 01 02 04 00000003 00 00000002 00 00000001 00 03 00000004 6869")
+  expect dialed() == [endpoint_of(4), endpoint_of(2)]
+  expect sends()[1].message
+    == hex("01 03 01 02 04 00000003 00 00000002 00 00000001 00 03 00000004 6869")
 }
 
 test "a notice isn't sent if its next host isn't in the table" {
@@ -91,11 +86,12 @@ test "a notice isn't sent if its next host isn't in the table" {
 
 test "a notice has at most 16 bytes of the payload, so it's at most 5 longer than the message" {
   payload = List.filled_by(each(0, 1, 15, 16, 17, 1000), i => u8(i % 251))
-  message = Header { ..asking_via([1, 2]), pointer: 1, budget: 0 }.encode(payload)
+  message = header_via([1, 2], budget: 0, pointer: 1, kind: :asks_for_notice).encode(payload)
   expect outcome_at(2, message) == :dropped(:budget_spent, :sent)
 
   notice = hex("01 02 01 01 04 00000002 00 00000001 00 01 00000002") + payload.first_items(16)
-  expect sends() == [(endpoint_of(1), notice)] and notice.size <= message.size + 5
+  expect sends() == [Send { to: endpoint_of(1), message: notice }]
+  expect notice.size <= message.size + 5
 }
 
 test "at its destination a notice is read, and isn't delivered" {

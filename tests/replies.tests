@@ -1,15 +1,15 @@
 // Replies, which a destination sends along the way back from a delivered header.
 import forwarder { Header, NextHop }
-import ./lab { asking_via, hex, start_lab }
+import ./lab { header_via, hex, journey_of, start_lab }
 
 with forwarder
 
 test "a reply goes back to the sender, without the rules or the segments that were stripped" {
   hosts = start_lab()
-  var header = asking_via([1, 2, 3, 4, 5])
+  var header = header_via([1, 2, 3, 4, 5], kind: :asks_for_notice)
   header.segments[2].marks = true
   header.segments[2].strips = true
-  out = forwarder.follow(hosts, header.encode("hi"), NextHop.send)
+  out = journey_of(hosts, header)
   :delivered(arrived, _) = out.ending else panic("it wasn't delivered")
   expect out.reached == [2, 3, 4] and arrived.is_marked and arrived.kind == :asks_for_notice
 

@@ -3,27 +3,15 @@ import forwarder {
   Endpoint, Header, HostId, HostTable, Journey, Kind, NextHop, NoticeStatus, Outcome, Segment,
 }
 import tasks
+import ./lab {
+  endpoint_of, header_via, journey_of, listen, sends, standby_of, start_lab, take_down,
+}
 
 with forwarder
 
-fn start_lab() -> HostTable {
-  hosts = Map.of_pairs([
-    (HostId(1), Endpoint { host: "edge.lab", port: 7000 }),
-    (HostId(2), Endpoint { host: "core.lab", port: 7000 }),
-    (HostId(3), Endpoint { host: "core.lab", port: 7001 }),
-  ])
-
-  for id, endpoint in hosts { NextHop.listen(id, endpoint.host, endpoint.port) }
-  hosts
-}
-
-fn message_via(ids: [HostId], payload: [u8] = []) -> List<u8> {
-  Header { segments: ids.map(host_id => Segment { host_id }), budget: 255 }.encode(payload)
-}
-
 test "a message visits each host of its route, and stops at the last" {
   hosts = start_lab()
-  journey = forwarder.follow(hosts, message_via([1, 3, 2, 1], "hello"), NextHop.send)
+  journey = journey_of(hosts, header_via([1, 3, 2, 1]), "hello")
   expect journey.reached == [3, 2, 1]
   expect journey.ending is :delivered(_, payload) and payload == "hello".bytes
   expect Header.decode(journey.message).1 == "hello".bytes
@@ -33,17 +21,17 @@ test "a message visits each host of its route, and stops at the last" {
 test "a route of n segments needs a budget of n" {
   hosts = start_lab()
   size = each(u8(1), 2, 3, 255)
-  header = Header { segments: List.filled(size, Segment { host_id: 1 }), budget: size }
-  expect forwarder.follow(hosts, header.encode([]), NextHop.send).ending is :delivered(_, _)
+  header = header_via(List.filled(size, HostId(1)), budget: size)
+  expect journey_of(hosts, header, []).ending is :delivered(_, _)
 
-  short = forwarder.follow(hosts, Header { ..header, budget: size - 1 }.encode([]), NextHop.send)
+  short = journey_of(hosts, Header { ..header, budget: size - 1 }, [])
   expect short.reached.size == size - 1 and short.ending == :dropped(:budget_spent, :not_owed)
 }
 
 test "an entry that points where nothing listens shows up as a failed send" {
   var hosts = start_lab()
-  hosts[3] = each(Endpoint { host: "croe.lab", port: 7001 }, Endpoint { host: "core.lab", port: 7 })
-  journey = forwarder.follow(hosts, message_via([1, 2, 3]), NextHop.send)
+  hosts[3] = each(Endpoint { ..hosts[3], host: "mistyped.lab" }, Endpoint { ..hosts[3], port: 7 })
+  journey = journey_of(hosts, header_via([1, 2, 3]))
   expect journey.reached == [2] and journey.ending == :dropped(:send_failed(3), :not_owed)
 }
 
@@ -51,63 +39,62 @@ test "an entry that points at the wrong live host shows up as a drop there" {
   right = start_lab()
   var hosts = copy right
   hosts[3] = right[1]
-  journey = forwarder.follow(hosts, message_via([1, 2, 3]), NextHop.send)
+  journey = journey_of(hosts, header_via([1, 2, 3]))
   expect journey.reached == [2, 3] and journey.ending == :dropped(:wrong_host(3), :not_owed)
   expect NextHop.deliveries.map(delivery => delivery.to) == [right[2], right[1]]
 }
 
 test "a journey goes on as the relay that was last put at an endpoint" {
   hosts = start_lab()
-  message = message_via([1, 2])
-  NextHop.listen(9, hosts[2].host, hosts[2].port)
+  message = header_via([1, 2]).encode([])
+  listen(9, endpoint_of(2))
   expect forwarder.follow(hosts, message, NextHop.send).ending
     == :dropped(:wrong_host(2), :not_owed)
 
-  NextHop.listen(2, hosts[2].host, hosts[2].port)
+  listen(2, endpoint_of(2))
   expect forwarder.follow(hosts, message, NextHop.send).ending is :delivered(_, _)
 }
 
 test "a relay's own table takes the place of the common one, and of nobody else's" {
   hosts = start_lab()
-  spare = Endpoint { host: "spare.lab", port: 7000 }
-  NextHop.listen(3, spare.host, spare.port)
+  spare = standby_of(3)
+  listen(3, spare)
   own_tables = Map.of_pairs([(HostId(2), Map.of_pairs([(HostId(3), spare)]))])
 
-  journey = forwarder.follow(hosts, message_via([2, 3, 1, 3, 2, 1]), NextHop.send, own_tables)
+  journey = journey_of(hosts, header_via([2, 3, 1, 3, 2, 1]), [], own_tables)
   expect journey.reached == [3, 1, 3, 2] and journey.ending == :dropped(:unknown_host(1), :not_owed)
   expect NextHop.deliveries.map(delivery => delivery.to) == [spare, hosts[1], hosts[3], hosts[2]]
 }
 
 test "a relay's own table may have a host that the common one lacks" {
   own_tables = Map.of_pairs([(HostId(1), start_lab())])
-  journey = forwarder.follow(HostTable(), message_via([1, 2]), NextHop.send, own_tables)
+  journey = journey_of(HostTable(), header_via([1, 2]), [], own_tables)
   expect journey.reached == [2] and journey.ending is :delivered(_, _)
 }
 
 test "a relay can listen at several endpoints" {
   var hosts = start_lab()
-  NextHop.listen(2, "spare.lab", 7000)
-  expect forwarder.follow(hosts, message_via([1, 2]), NextHop.send).ending is :delivered(_, _)
+  listen(2, standby_of(2))
+  expect journey_of(hosts, header_via([1, 2])).ending is :delivered(_, _)
 
-  hosts[2] = Endpoint { host: "spare.lab", port: 7000 }
-  expect forwarder.follow(hosts, message_via([1, 2]), NextHop.send).ending is :delivered(_, _)
+  hosts[2] = standby_of(2)
+  expect journey_of(hosts, header_via([1, 2])).ending is :delivered(_, _)
 }
 
 test "a send that's confirmed where nobody listens doesn't end in a delivery" {
   hosts = start_lab()
-  NextHop.take_down(hosts[2].host, hosts[2].port)
+  take_down([endpoint_of(2)])
   NextHop.send.answer_next(:sent)
-  message = message_via([1, 2])
+  message = header_via([1, 2]).encode([])
   expect forwarder.follow(hosts, message, NextHop.send)
     == Journey { reached: [], message, ending: :forwarded(2) }
 }
 
 test "a host that's down stops only the routes through it" {
   hosts = start_lab()
-  NextHop.take_down("core.lab", 7000)
-  expect forwarder.follow(hosts, message_via([1, 2, 3]), NextHop.send).ending
-    == :dropped(:send_failed(2), :not_owed)
-  expect forwarder.follow(hosts, message_via([1, 3]), NextHop.send).reached == [3]
+  take_down([endpoint_of(2)])
+  expect journey_of(hosts, header_via([1, 2, 3])).ending == :dropped(:send_failed(2), :not_owed)
+  expect journey_of(hosts, header_via([1, 3])).reached == [3]
 }
 
 test "a journey that stops at a send keeps the message that the last host got" {
@@ -121,9 +108,9 @@ test "a journey that stops at a send keeps the message that the last host got" {
 
   NextHop.send.answer_next(:sent)
   NextHop.send.answer_next(answer)
-  journey = forwarder.follow(hosts, message_via([1, 2, 3, 1], "hello"), NextHop.send)
+  journey = journey_of(hosts, header_via([1, 2, 3, 1]), "hello")
   expect NextHop.send.calls.size == 2
-  expect journey == Journey { reached: [2], message: NextHop.send.calls[0].args.message, ending }
+  expect journey == Journey { reached: [2], message: sends()[0].message, ending }
 }
 
 test "a malformed message goes nowhere" {
@@ -138,7 +125,7 @@ test "a malformed message goes nowhere" {
 
 test "a journey starts at the relay that the current segment names, if there is one" {
   hosts = start_lab()
-  header = Header.decode(message_via([1, 2, 3])).0
+  header = header_via([1, 2, 3])
   past = Header { ..header, pointer: each(3, 255) }.encode([])
   expect forwarder.follow(hosts, past, NextHop.send)
     == Journey { reached: [], message: past, ending: :dropped(:pointer_past_end, :not_owed) }
@@ -151,7 +138,7 @@ test "a journey starts at the relay that the current segment names, if there is 
 test "the longest route ends, even though it goes round in circles" {
   ids = List.filled_by(255, i => HostId(1 + i % 3))
   payload = List.filled_by(65_536, i => u8(i % 251))
-  journey = forwarder.follow(start_lab(), message_via(ids, payload), NextHop.send)
+  journey = journey_of(start_lab(), header_via(ids, budget: 255), payload)
   expect journey.reached == ids[1..]
 
   (header, delivered) = Header.decode(journey.message)
@@ -164,10 +151,7 @@ test "tasks that forward at the same time each deliver their own message" {
   hosts = start_lab()
   payloads = ["a", "b", "c"]
 
-  _ = tasks.map(
-    payloads,
-    payload => forwarder.follow(hosts, message_via([1, 2, 3], payload), NextHop.send),
-  )
+  _ = tasks.map(payloads, payload => journey_of(hosts, header_via([1, 2, 3]), payload))
   for payload in payloads {
     expect NextHop.deliveries.count(delivery => delivery.message.ends_with(payload)) == 2
   }
@@ -179,10 +163,7 @@ test "whatever is lost or late, nothing arrives twice and every outcome is true"
   journeys = simulate(
     () => tasks.map(
       payloads,
-      payload => tasks.limit_waits(
-        5s,
-        () => forwarder.follow(hosts, message_via([1, 2, 3], payload), NextHop.send),
-      ),
+      payload => tasks.limit_waits(5s, () => journey_of(hosts, header_via([1, 2, 3]), payload)),
     )
   )
 
@@ -227,12 +208,13 @@ test "a journey agrees with a plain walk" (
     is_astray = next == 3 and occupant != 3
   }
 
-  hosts = start_lab()
-  NextHop.listen(occupant, hosts[3].host, hosts[3].port)
+  var hosts = start_lab()
+  _ = hosts.swap_remove(4)
+  listen(occupant, endpoint_of(3))
   segments =
     stops.map(stop => Segment { host_id: stop.host, marks: stop.marks, strips: stop.strips })
   kind = if asks { Kind.asks_for_notice } else { Kind.plain }
-  journey = forwarder.follow(hosts, Header { segments, budget, kind }.encode(payload), NextHop.send)
+  journey = journey_of(hosts, Header { segments, budget, kind }, payload)
   expect journey.reached == reached
 
   hops = u8(reached.size)

@@ -2,14 +2,14 @@
 import forwarder { Header, HostId, HostTable, Journey, NextHop, Notice, NoticeJourney }
 import tasks
 import ./lab {
-  asking_via, dialed, endpoint_of, listen, standby_of, start_lab_with_standbys, table_of, take_down,
-  with_standby,
+  dialed, endpoint_of, header_via, journey_of, listen, standby_of, start_lab_with_standbys,
+  table_of, take_down, with_standby,
 }
 
 with forwarder
 
 fn journey_to_four(hosts: HostTable) -> Journey {
-  forwarder.follow(hosts, asking_via([1, 2, 3, 4]).encode("hi"), NextHop.send)
+  journey_of(hosts, header_via([1, 2, 3, 4], kind: :asks_for_notice))
 }
 
 test "while the first endpoints are up, no standby is dialed" {
@@ -21,9 +21,9 @@ test "while the first endpoints are up, no standby is dialed" {
 test "a hop by a standby counts once and costs no more budget, for a reply too" {
   hosts = start_lab_with_standbys()
   take_down([endpoint_of(2), endpoint_of(3)])
-  header = Header { ..asking_via([1, 2, 3, 4]), budget: 4 }
+  header = header_via([1, 2, 3, 4], budget: 4, kind: :asks_for_notice)
   arrived = Header { ..header, pointer: 3, budget: 1 }
-  expect forwarder.follow(hosts, header.encode("hi"), NextHop.send) == Journey {
+  expect journey_of(hosts, header) == Journey {
     reached: [2, 3, 4],
     message: arrived.encode("hi"),
     ending: :delivered(arrived, copy "hi".bytes),
@@ -32,7 +32,7 @@ test "a hop by a standby counts once and costs no more budget, for a reply too" 
   expect dialed() == [endpoint_of(2), standby_of(2), endpoint_of(3), standby_of(3), endpoint_of(4)]
 
   back = arrived.way_back() else panic("there's no way back")
-  reply = forwarder.follow(hosts, back.encode("ok"), NextHop.send)
+  reply = journey_of(hosts, back, "ok")
   expect reply.reached == [3, 2, 1]
   expect reply.ending is :delivered(_, payload) and payload == "ok".bytes
   expect dialed()[5..]
@@ -76,7 +76,7 @@ test "a relay's own table may have a standby that the common one lacks" {
   var own_table = copy hosts
   own_table[1] = with_standby(endpoint_of(1), standby_of(1))
 
-  message = asking_via([2, 1]).encode("hi")
+  message = header_via([2, 1], kind: :asks_for_notice).encode("hi")
   journey = forwarder.follow(hosts, message, NextHop.send, Map.of_pairs([(HostId(2), own_table)]))
   expect journey.reached == [1] and journey.ending is :delivered(_, _)
   expect dialed() == [endpoint_of(1), standby_of(1)]
@@ -86,8 +86,8 @@ test "a relay with its own table doesn't use the common one's standbys" {
   hosts = start_lab_with_standbys()
   take_down([endpoint_of(3)])
   own_tables = Map.of_pairs([(HostId(2), table_of([3]))])
-  expect forwarder.follow(hosts, asking_via([2, 3]).encode("hi"), NextHop.send, own_tables).ending
-    == :dropped(:send_failed(3), :not_owed)
+  header = header_via([2, 3], kind: :asks_for_notice)
+  expect journey_of(hosts, header, "hi", own_tables).ending == :dropped(:send_failed(3), :not_owed)
   expect dialed() == [endpoint_of(3)]
 }
 
@@ -96,14 +96,11 @@ test "whatever is lost or late, no host gets a message or its notice at both end
   hosts = start_lab_with_standbys()
   take_down([endpoint_of(2), endpoint_of(4), standby_of(4)])
   payloads = ["a", "b", "c"]
-  header = asking_via([1, 2, 3, 4])
+  header = header_via([1, 2, 3, 4], kind: :asks_for_notice)
   journeys = simulate(
     () => tasks.map(
       payloads,
-      payload => tasks.limit_waits(
-        5s,
-        () => forwarder.follow(hosts, header.encode(payload), NextHop.send),
-      ),
+      payload => tasks.limit_waits(5s, () => journey_of(hosts, header, payload)),
     )
   )
 

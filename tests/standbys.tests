@@ -1,17 +1,15 @@
 // Standbys at one relay, worked by hand.
-import forwarder { Header, HostId, HostTable, NextHop, NoticeStatus, Outcome }
+import forwarder { HostId, HostTable, NextHop, NoticeStatus, Outcome }
 import ./lab {
-  asking_via, dialed, endpoint_of, hex, listen, standby_of, start_lab_with_standbys, take_down,
-  with_standby,
+  dialed, endpoint_of, header_via, hex, listen, sends, standby_of, start_lab_with_standbys,
+  take_down, with_standby,
 }
 
 with forwarder
 
-fn sent_bytes() -> List<List<u8>> { NextHop.send.calls.map(call => call.args.message) }
-
 // What the relay with this id makes of a message on the route 1, 2, 3, 4.
-fn outcome_at(id: HostId, hosts: HostTable) -> Outcome {
-  message = Header { ..asking_via([1, 2, 3, 4]), pointer: u8(id - 1) }.encode("hi")
+fn forward_on_route(id: HostId, hosts: HostTable) -> Outcome {
+  message = header_via([1, 2, 3, 4], pointer: u8(id - 1), kind: :asks_for_notice).encode("hi")
   forwarder.forward(id, hosts, message, NextHop.send)
 }
 
@@ -27,19 +25,19 @@ test "the standby gets the same bytes when the first endpoint is down, and only 
   listen(3, endpoint_of(3))
   expect forwarder.forward(2, hosts, arrived, NextHop.send) == :forwarded(3)
   expect dialed() == [endpoint_of(3), standby_of(3), endpoint_of(3)]
-  expect sent_bytes() == [leaving, leaving, leaving]
+  expect sends().map(send => send.message) == [leaving, leaving, leaving]
 }
 
 test "a send with no clear answer may have arrived, so the standby isn't dialed" {
   NextHop.send.answer_next(each(:timed_out, :canceled, :malformed))
-  expect outcome_at(2, start_lab_with_standbys()) == :unconfirmed(3)
+  expect forward_on_route(2, start_lab_with_standbys()) == :unconfirmed(3)
   expect dialed() == [endpoint_of(3)]
 }
 
 test "no clear answer from the standby is no drop, and owes no notice" {
   NextHop.send.answer_next(:failed)
   NextHop.send.answer_next(each(:timed_out, :canceled, :malformed))
-  expect outcome_at(2, start_lab_with_standbys()) == :unconfirmed(3)
+  expect forward_on_route(2, start_lab_with_standbys()) == :unconfirmed(3)
   expect dialed() == [endpoint_of(3), standby_of(3)]
 }
 
@@ -49,11 +47,11 @@ test "two failed sends are one drop, whose notice uses a standby too" {
   status = each(NoticeStatus.sent, NoticeStatus.not_sent)
   if status is :not_sent { take_down([standby_of(2)]) }
 
-  expect outcome_at(3, hosts) == :dropped(:send_failed(4), status)
+  expect forward_on_route(3, hosts) == :dropped(:send_failed(4), status)
   expect dialed() == [endpoint_of(4), standby_of(4), endpoint_of(2), standby_of(2)]
 
   notice = hex("01 03 01 02 04 00000003 00 00000002 00 00000001 00 03 00000004 6869")
-  expect sent_bytes()[2..] == [notice, notice]
+  expect sends()[2..].map(send => send.message) == [notice, notice]
 }
 
 test "a notice with no clear answer is unconfirmed, and goes no further" {
@@ -61,15 +59,15 @@ test "a notice with no clear answer is unconfirmed, and goes no further" {
   for _ in 0..failures { NextHop.send.answer_next(:failed) }
   NextHop.send.answer_next(each(:timed_out, :canceled, :malformed))
 
-  expect outcome_at(3, start_lab_with_standbys()) == :dropped(:send_failed(4), :unconfirmed)
+  expect forward_on_route(3, start_lab_with_standbys()) == :dropped(:send_failed(4), :unconfirmed)
   expect dialed() == [endpoint_of(4), standby_of(4), endpoint_of(2), standby_of(2)][..failures + 1]
 }
 
 test "a host with no standby gets one send, though the others have them" {
   hosts = start_lab_with_standbys()
   take_down([endpoint_of(1)])
-  expect forwarder.forward(2, hosts, asking_via([2, 1]).encode("hi"), NextHop.send)
-    == :dropped(:send_failed(1), :not_owed)
+  message = header_via([2, 1], kind: :asks_for_notice).encode("hi")
+  expect forwarder.forward(2, hosts, message, NextHop.send) == :dropped(:send_failed(1), :not_owed)
   expect dialed() == [endpoint_of(1)]
 }
 
@@ -79,7 +77,7 @@ test "a standby that's the first endpoint again, or another host's, is dialed li
   hosts[3] = with_standby(endpoint_of(3), second)
 
   NextHop.send.answer_next(:failed)
-  expect outcome_at(2, hosts) == :forwarded(3)
+  expect forward_on_route(2, hosts) == :forwarded(3)
   expect dialed() == [endpoint_of(3), second]
 }
 
@@ -88,6 +86,6 @@ test "a standby that's another host's first endpoint doesn't lead on to that hos
   hosts[3] = with_standby(endpoint_of(3), endpoint_of(4))
   take_down([endpoint_of(3), endpoint_of(4)])
 
-  expect outcome_at(2, hosts) == :dropped(:send_failed(3), :sent)
+  expect forward_on_route(2, hosts) == :dropped(:send_failed(3), :sent)
   expect dialed() == [endpoint_of(3), endpoint_of(4), endpoint_of(1)]
 }
