@@ -1,6 +1,9 @@
 // The lab that the tests share. Hosts 1 to 4 listen under their own ids, and host 9 is unknown.
 import codec
-import forwarder { Endpoint, Header, HostId, HostTable, Journey, Kind, NextHop, Segment, Standby }
+import forwarder {
+  Endpoint, Header, HostId, HostTable, Journey, Kind, NextHop, Notice, NoticeReason, Outcome,
+  Segment, Standby,
+}
 
 with forwarder
 
@@ -55,6 +58,11 @@ pub fn journey_of(
   own_tables: Map<HostId, HostTable> = Map(),
 ) -> Journey {
   forwarder.follow(hosts, header.encode(payload), NextHop.send, own_tables)
+}
+
+// The outcome of a notice that has come back to the sender.
+pub fn learns(dropped_by: HostId, reason: NoticeReason, host_id: HostId, excerpt: [u8]) -> Outcome {
+  :notice(Notice { dropped_by, reason, host_id, excerpt })
 }
 
 pub fn hex(text: Str) -> List<u8> {

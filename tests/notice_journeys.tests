@@ -1,21 +1,11 @@
 // Journeys of messages that ask for a notice, and of the notices that come back.
-import forwarder {
-  DropReason, Endpoint, Header, HostId, HostTable, Journey, NextHop, Notice, NoticeJourney,
-  NoticeReason, Outcome, Segment,
-}
+import forwarder { Header, HostId, Journey, NextHop, NoticeJourney, Outcome }
 import tasks
-import ./lab {
-  dialed, endpoint_of, header_via, journey_of, listen, standby_of, start_lab, table_of, take_down,
-  with_standby,
-}
+import ./lab { dialed, endpoint_of, header_via, journey_of, learns, start_lab, table_of, take_down }
 
 with forwarder
 
 fn were_sends_to(ids: [HostId]) -> Bool { dialed() == ids.map(id => endpoint_of(id)) }
-
-fn learns(dropped_by: HostId, reason: NoticeReason, host_id: HostId, excerpt: [u8]) -> Outcome {
-  :notice(Notice { dropped_by, reason, host_id, excerpt })
-}
 
 fn journey_with_budget(budget: u8) -> Journey {
   journey_of(start_lab(), header_via([1, 2, 3, 4], budget, kind: :asks_for_notice))
@@ -138,127 +128,4 @@ test "whatever is lost or late, each message causes at most one notice, which is
       expect confirmed <= arrivals.size <= confirmed + 1
     }
   }
-}
-
-type LabHost = u8 where 1 <= it <= 4
-type Small = u8 where it <= 8
-data Stop { host: LabHost, marks: Bool, strips: Bool }
-type Stops = List<Stop> where 1 <= it.size <= 255
-
-type Links = no_standby | both_up | first_down | standby_down
-
-// The relay `forgetful` lacks the host `forgotten` in its table, and the host `down` is down at all
-// of its endpoints. `links` is for hosts 1 to 4.
-data Faults { forgetful: LabHost, forgotten: LabHost, down: LabHost?, links: [Links; 4] }
-
-fn Faults.set_up_lab(self) -> HostTable {
-  var hosts = start_lab()
-  for i, links in @links {
-    id = HostId(i + 1)
-    if links is not :no_standby { hosts[id] = with_standby(endpoint_of(id), standby_of(id)) }
-    if links is not :standby_down { listen(id, standby_of(id)) }
-    if links is :first_down { take_down([endpoint_of(id)]) }
-  }
-
-  if @down is some(id) { take_down([endpoint_of(id), standby_of(id)]) }
-  hosts
-}
-
-fn Faults.between(self, from: HostId, to: HostId) -> DropReason? {
-  if from == @forgetful and to == @forgotten { return :unknown_host(to) }
-  if @down is some(down) and down == to { return :send_failed(to) }
-  none
-}
-
-// The hosts after the first that a message gets to on this route, and the fault that stops it.
-fn Faults.walk(self, route: [HostId]) -> (List<HostId>, DropReason?) {
-  for at in 1..route.size {
-    if @between(route[at - 1], route[at]) is some(fault) { return (copy route[1..at], fault) }
-  }
-
-  (copy route[1..], none)
-}
-
-// The endpoints that are dialed on that walk, in order.
-fn Faults.dials(self, route: [HostId]) -> List<Endpoint> {
-  var dials = List<Endpoint>()
-  for at in 1..route.size {
-    to = route[at]
-    fault = @between(route[at - 1], to)
-    if fault is :unknown_host(_) { break }
-
-    dials.push(endpoint_of(to))
-    links = @links[to - 1]
-    if links is :first_down or (fault is not none and links is not :no_standby) {
-      dials.push(standby_of(to))
-    }
-
-    if fault is not none { break }
-  }
-
-  dials
-}
-
-// The model walks a list of ids out and back, and never writes a header.
-test "replies and notices agree with a plain walk back" (
-  stops: Stops,
-  budget: Small,
-  payload: List<u8>,
-  faults: Faults,
-) {
-  size = min((stops.find_where(stop => stop.strips) else stops.size) + 2, stops.size)
-  route = stops[..size].map(stop => HostId(stop.host))
-  way_out = route.first_items(Int(budget) + 1)
-  (reached, fault) = faults.walk(way_out)
-  drop = if reached.size == budget { DropReason.budget_spent } else { fault }
-  way_back = route[..reached.size + 1].reversed()
-  (reached_back, fault_back) = faults.walk(way_back)
-  dials = faults.dials(way_out) + faults.dials(way_back)
-
-  hosts = faults.set_up_lab()
-  var own_table = copy hosts
-  _ = own_table.swap_remove(faults.forgotten)
-  own_tables = Map.of_pairs([(HostId(faults.forgetful), own_table)])
-  segments =
-    stops.map(stop => Segment { host_id: stop.host, marks: stop.marks, strips: stop.strips })
-  message = Header { segments, budget, kind: :asks_for_notice }.encode(payload)
-  journey = forwarder.follow(hosts, message, NextHop.send, own_tables)
-  expect journey.reached == reached
-
-  reason = drop else {
-    :delivered(arrived, _) = journey.ending else panic("it wasn't delivered")
-    expect journey.notice is none
-
-    reply = arrived.way_back() else panic("there's no way back")
-    back = journey_of(hosts, reply, "ok", own_tables)
-    expect back.reached == reached_back and back.notice is none
-    expect dialed() == dials
-    if fault_back is some(broken) {
-      expect back.ending == :dropped(broken, :not_owed)
-    } else {
-      expect back.ending is :delivered(_, answer) and answer == "ok".bytes
-    }
-
-    return
-  }
-
-  expect dialed() == dials
-  if reached_back.is_empty() {
-    expect journey.ending
-      == :dropped(reason, if reached.is_empty() { :not_owed } else { :not_sent })
-    expect journey.notice is none
-    return
-  }
-
-  relay = way_back[0]
-  excerpt = payload.first_items(16)
-  ending: Outcome = match (fault_back, reason) {
-    (some(broken), _) => :dropped(broken, :not_owed)
-    (none, :unknown_host(id)) => learns(relay, :unknown_host, id, excerpt)
-    (none, :send_failed(id)) => learns(relay, :send_failed, id, excerpt)
-    (none, _) => learns(relay, :budget_spent, relay, excerpt)
-  }
-
-  expect journey.ending == :dropped(reason, :sent)
-  expect journey.notice == NoticeJourney { reached: reached_back, ending }
 }

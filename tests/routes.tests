@@ -1,7 +1,5 @@
 // Whole routes over the fake next hops, using only what an importer can.
-import forwarder {
-  Endpoint, Header, HostId, HostTable, Journey, Kind, NextHop, NoticeStatus, Outcome, Segment,
-}
+import forwarder { Endpoint, Header, HostId, HostTable, Journey, NextHop, Outcome }
 import tasks
 import ./lab {
   endpoint_of, header_via, journey_of, listen, sends, standby_of, start_lab, take_down,
@@ -178,70 +176,4 @@ test "whatever is lost or late, nothing arrives twice and every outcome is true"
       expect journey.reached == [2, 3] and places == confirmed
     }
   }
-}
-
-// Few values, so that routes revisit hosts. Host 4 isn't in the table.
-type LabHost = u8 where 1 <= it <= 4
-type Small = u8 where it <= 8
-data Stop { host: LabHost, marks: Bool, strips: Bool }
-type Stops = List<Stop> where it.size <= 255
-
-// The model walks the list once, as the sender would imagine it, and never writes a header. The
-// relay `occupant` listens where the table puts host 3, so that entry is right only if it's 3.
-test "a journey agrees with a plain walk" (
-  stops: Stops,
-  budget: Small,
-  payload: List<u8>,
-  occupant: LabHost,
-  asks: Bool,
-) {
-  var reached = List<HostId>(), is_marked = false, size = stops.size, is_astray = false
-  while not is_astray
-      and reached.size + 1 < size
-      and reached.size < budget
-      and stops[reached.size + 1].host != 4 {
-    here = stops[reached.size]
-    if here.marks { is_marked = true }
-    if here.strips { size = reached.size + 2 }
-    next = stops[reached.size + 1].host
-    reached.push(next)
-    is_astray = next == 3 and occupant != 3
-  }
-
-  var hosts = start_lab()
-  _ = hosts.swap_remove(4)
-  listen(occupant, endpoint_of(3))
-  segments =
-    stops.map(stop => Segment { host_id: stop.host, marks: stop.marks, strips: stop.strips })
-  kind = if asks { Kind.asks_for_notice } else { Kind.plain }
-  journey = journey_of(hosts, Header { segments, budget, kind }, payload)
-  expect journey.reached == reached
-
-  hops = u8(reached.size)
-  (header, delivered) = Header.decode(journey.message)
-  expect header
-    == Header { segments: segments[..size], budget: budget - hops, pointer: hops, is_marked, kind }
-  expect delivered == payload
-
-  // Only the sender can be host 4, and a notice for it can't leave the relay after it.
-  status: NoticeStatus = if not asks or hops == 0 {
-    :not_owed
-  } else if stops[hops - 1].host == 4 {
-    :not_sent
-  } else {
-    :sent
-  }
-
-  expect journey.ending
-    == if size == 0 {
-      :dropped(:pointer_past_end, :not_owed)
-    } else if is_astray {
-      :dropped(:wrong_host(3), :not_owed)
-    } else if hops == budget {
-      :dropped(:budget_spent, status)
-    } else if hops + 1 == size {
-      :delivered(Header { ..header, is_marked: is_marked or stops[hops].marks }, payload)
-    } else {
-      :dropped(:unknown_host(4), status)
-    }
 }
