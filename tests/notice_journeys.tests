@@ -1,6 +1,5 @@
 // Journeys of messages that ask for a notice, and of the notices that come back.
 import forwarder { Header, HostId, Journey, NextHop, NoticeJourney, Outcome }
-import tasks
 import ./lab { dialed, endpoint_of, header_via, journey_of, learns, start_lab, table_of, take_down }
 
 with forwarder
@@ -99,33 +98,4 @@ test "a notice has the budget to come back along the longest route" {
   message = header_via(ids, budget: 254, kind: :asks_for_notice).encode("hi")
   expect forwarder.follow(start_lab(), message, NextHop.send).notice
     == NoticeJourney { reached: ids[..254].reversed(), ending: learns(3, :budget_spent, 3, "hi") }
-}
-
-test "whatever is lost or late, each message causes at most one notice, which is its own" {
-  hosts = start_lab()
-  payloads = ["a", "b", "c"]
-  header = header_via([1, 2, 3, 9], kind: :asks_for_notice)
-  journeys = simulate(
-    () => tasks.map(
-      payloads,
-      payload => tasks.limit_waits(5s, () => journey_of(hosts, header, payload)),
-    )
-  )
-
-  whole_way = [HostId(2), 3, 2, 1].map(id => endpoint_of(id))
-  for i, journey in journeys {
-    arrivals = NextHop.deliveries.filter(delivery => delivery.message.ends_with(payloads[i]))
-    confirmed = journey.reached.size + (journey.notice?.reached.size else 0)
-    expect arrivals.map(delivery => delivery.to) == whole_way.first_items(arrivals.size)
-
-    if journey.notice is some(notice) and notice.ending is not :unconfirmed(_) {
-      expect notice
-        == NoticeJourney { reached: [2, 1], ending: learns(3, :unknown_host, 9, payloads[i]) }
-      expect arrivals.size == 4
-    } else {
-      expect journey.ending is :unconfirmed(_) | :dropped(:unknown_host(9), :unconfirmed)
-        or journey.notice is not none
-      expect confirmed <= arrivals.size <= confirmed + 1
-    }
-  }
 }

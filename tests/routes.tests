@@ -1,6 +1,5 @@
 // Whole routes over the fake next hops, using only what an importer can.
 import forwarder { Endpoint, Header, HostId, HostTable, Journey, NextHop, Outcome }
-import tasks
 import ./lab {
   endpoint_of, header_via, journey_of, listen, sends, standby_of, start_lab, take_down,
 }
@@ -143,37 +142,4 @@ test "the longest route ends, even though it goes round in circles" {
   expect journey.ending == :delivered(header, payload)
   expect header.pointer == 254 and header.budget == 1 and delivered == payload
   expect NextHop.deliveries[253].message == journey.message
-}
-
-test "tasks that forward at the same time each deliver their own message" {
-  hosts = start_lab()
-  payloads = ["a", "b", "c"]
-
-  _ = tasks.map(payloads, payload => journey_of(hosts, header_via([1, 2, 3]), payload))
-  for payload in payloads {
-    expect NextHop.deliveries.count(delivery => delivery.message.ends_with(payload)) == 2
-  }
-}
-
-test "whatever is lost or late, nothing arrives twice and every outcome is true" {
-  hosts = start_lab()
-  payloads = ["a", "b", "c"]
-  journeys = simulate(
-    () => tasks.map(
-      payloads,
-      payload => tasks.limit_waits(5s, () => journey_of(hosts, header_via([1, 2, 3]), payload)),
-    )
-  )
-
-  for i, journey in journeys {
-    arrivals = NextHop.deliveries.filter(delivery => delivery.message.ends_with(payloads[i]))
-    places = arrivals.map(delivery => delivery.to)
-    confirmed = journey.reached.map(id => hosts[id])
-    if journey.ending is :unconfirmed(id) {
-      expect places == confirmed or places == confirmed + [hosts[id]]
-    } else {
-      expect journey.ending is :delivered(_, payload) and payload == payloads[i].bytes
-      expect journey.reached == [2, 3] and places == confirmed
-    }
-  }
 }

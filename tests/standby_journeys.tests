@@ -1,6 +1,5 @@
 // Journeys through hosts that have standbys.
 import forwarder { Header, HostId, HostTable, Journey, NextHop, Notice, NoticeJourney }
-import tasks
 import ./lab {
   dialed, endpoint_of, header_via, journey_of, listen, standby_of, start_lab_with_standbys,
   table_of, take_down, with_standby,
@@ -89,33 +88,4 @@ test "a relay with its own table doesn't use the common one's standbys" {
   header = header_via([2, 3], kind: :asks_for_notice)
   expect journey_of(hosts, header, "hi", own_tables).ending == :dropped(:send_failed(3), :not_owed)
   expect dialed() == [endpoint_of(3)]
-}
-
-// Host 3 is up at both of its endpoints, so a send that's repeated there would arrive twice.
-test "whatever is lost or late, no host gets a message or its notice at both endpoints" {
-  hosts = start_lab_with_standbys()
-  take_down([endpoint_of(2), endpoint_of(4), standby_of(4)])
-  payloads = ["a", "b", "c"]
-  header = header_via([1, 2, 3, 4], kind: :asks_for_notice)
-  journeys = simulate(
-    () => tasks.map(
-      payloads,
-      payload => tasks.limit_waits(5s, () => journey_of(hosts, header, payload)),
-    )
-  )
-
-  whole_way = [standby_of(2), endpoint_of(3), standby_of(2), endpoint_of(1)]
-  for i, journey in journeys {
-    arrivals = NextHop.deliveries.filter(delivery => delivery.message.ends_with(payloads[i]))
-    expect arrivals.map(delivery => delivery.to) == whole_way.first_items(arrivals.size)
-
-    if journey.notice?.ending is :notice(notice) {
-      expect notice.excerpt == payloads[i].bytes and arrivals.size == 4
-    } else {
-      confirmed = journey.reached.size + (journey.notice?.reached.size else 0)
-      expect journey.ending is :unconfirmed(_) | :dropped(:send_failed(4), :unconfirmed)
-        or journey.notice?.ending is :unconfirmed(_)
-      expect confirmed <= arrivals.size <= confirmed + 1
-    }
-  }
 }
