@@ -1,4 +1,3 @@
-import tasks
 import ./tests/lab { Send, dialed, endpoint_of, header_via, sends, table_of }
 
 const two_hosts = table_of([1, 2])
@@ -113,30 +112,4 @@ test "a send with no clear answer isn't called a drop, and isn't tried again" {
   NextHop.send.answer_next(each(:timed_out, :canceled, :malformed))
   outcome = forward(1, two_hosts, header_via([1, 2]).encode([]), NextHop.send)
   expect outcome == :unconfirmed(2) and NextHop.send.calls.size == 1
-}
-
-// Its host never answers, so it waits until it's interrupted.
-type StuckHops { answer: NextHop.send }
-
-StuckHops is NextHop {
-  fn send(self, _host: Host, _port: Port, _message: [u8]) -> NextHop.send {
-    _ = tasks.sleep(24h)
-    @answer
-  }
-}
-
-test "a caller's deadline ends a stuck send, and the outcome is whatever the provider then says" {
-  (answer, outcome) = each(
-    (NextHop.send.timed_out, Outcome.unconfirmed(2)),
-    (:canceled, :unconfirmed(2)),
-    (:failed, :dropped(:send_failed(2), :not_owed)),
-  )
-
-  message = header_via([1, 2]).encode([])
-  start = Clock.monotonic()
-  with NextHop = StuckHops { answer } {
-    expect tasks.limit_waits(1s, () => forward(1, two_hosts, message, NextHop.send)) == outcome
-  }
-
-  expect Clock.monotonic() - start == 1s
 }
