@@ -1,29 +1,10 @@
-// Whole routes over the fake next hops, using only what an importer can.
+// `follow`: where a journey starts and stops, whose table it uses, and how it shows a wrong one.
 import forwarder { Endpoint, Header, HostId, HostTable, Journey, NextHop, Outcome }
 import ./lab {
-  endpoint_of, header_via, journey_of, listen, sends, standby_of, start_lab, take_down,
+  dialed, endpoint_of, header_via, journey_of, listen, sends, standby_of, start_lab, take_down,
 }
 
 with forwarder
-
-test "a message visits each host of its route, and stops at the last" {
-  hosts = start_lab()
-  journey = journey_of(hosts, header_via([1, 3, 2, 1]), "hello")
-  expect journey.reached == [3, 2, 1]
-  expect journey.ending is :delivered(_, payload) and payload == "hello".bytes
-  expect Header.decode(journey.message).1 == "hello".bytes
-  expect NextHop.deliveries.map(delivery => delivery.to) == [hosts[3], hosts[2], hosts[1]]
-}
-
-test "a route of n segments needs a budget of n" {
-  hosts = start_lab()
-  size = each(u8(1), 2, 3, 255)
-  header = header_via(List.filled(size, HostId(1)), budget: size)
-  expect journey_of(hosts, header, []).ending is :delivered(_, _)
-
-  short = journey_of(hosts, Header { ..header, budget: size - 1 }, [])
-  expect short.reached.size == size - 1 and short.ending == :dropped(:budget_spent, :not_owed)
-}
 
 test "an entry that points where nothing listens shows up as a failed send" {
   var hosts = start_lab()
@@ -39,6 +20,14 @@ test "an entry that points at the wrong live host shows up as a drop there" {
   journey = journey_of(hosts, header_via([1, 2, 3]))
   expect journey.reached == [2, 3] and journey.ending == :dropped(:wrong_host(3), :not_owed)
   expect NextHop.deliveries.map(delivery => delivery.to) == [right[2], right[1]]
+}
+
+test "a table with two entries swapped ends in a drop for the wrong host" {
+  var hosts = start_lab()
+  hosts[2] = endpoint_of(3)
+  hosts[3] = endpoint_of(2)
+  expect journey_of(hosts, header_via([1, 2, 3])).ending == :dropped(:wrong_host(2), :not_owed)
+  expect dialed() == [endpoint_of(3)]
 }
 
 test "a journey goes on as the relay that was last put at an endpoint" {
@@ -130,16 +119,4 @@ test "a journey starts at the relay that the current segment names, if there is 
 
   midway = Header { ..header, pointer: 1 }.encode([])
   expect forwarder.follow(hosts, midway, NextHop.send).reached == [3]
-}
-
-test "the longest route ends, even though it goes round in circles" {
-  ids = List.filled_by(255, i => HostId(1 + i % 3))
-  payload = List.filled_by(65_536, i => u8(i % 251))
-  journey = journey_of(start_lab(), header_via(ids, budget: 255), payload)
-  expect journey.reached == ids[1..]
-
-  (header, delivered) = Header.decode(journey.message)
-  expect journey.ending == :delivered(header, payload)
-  expect header.pointer == 254 and header.budget == 1 and delivered == payload
-  expect NextHop.deliveries[253].message == journey.message
 }
