@@ -1,11 +1,14 @@
-import ./tests/lab { Send, dialed, endpoint_of, header_via, sends, table_of }
+// Forwarding, delivering and dropping at one relay. There's no provider here, so a send that a test
+// hasn't answered fails that test.
+import forwarder { DropReason, Header, HostTable, NextHop, Segment }
+import ./lab { Send, dialed, endpoint_of, header_via, sends, table_of }
 
 const two_hosts = table_of([1, 2])
 
 test "the rewritten message is sent to the host that the next segment names" {
   NextHop.send.answer_next(:sent)
   arrived = header_via([1, 2, 1])
-  expect forward(1, two_hosts, arrived.encode("hello"), NextHop.send) == :forwarded(2)
+  expect forwarder.forward(1, two_hosts, arrived.encode("hello"), NextHop.send) == :forwarded(2)
 
   leaving = Header { ..arrived, pointer: 1, budget: 7 }.encode("hello")
   expect sends() == [Send { to: endpoint_of(2), message: leaving }]
@@ -13,7 +16,8 @@ test "the rewritten message is sent to the host that the next segment names" {
 
 test "only the next host has to be in the table" {
   NextHop.send.answer_next(:sent)
-  expect forward(8, two_hosts, header_via([8, 1, 9]).encode([]), NextHop.send) == :forwarded(1)
+  expect forwarder.forward(8, two_hosts, header_via([8, 1, 9]).encode([]), NextHop.send)
+    == :forwarded(1)
 }
 
 test "a message that's dropped isn't sent, and its reason is put in words" {
@@ -35,20 +39,21 @@ test "a message that's dropped isn't sent, and its reason is put in words" {
     (header_via([1, 0xffff_ffff]).encode([]), "host 4294967295 isn't in the table"),
   )
 
-  expect forward(1, two_hosts, message, NextHop.send) is :dropped(reason, :not_owed)
+  expect forwarder.forward(1, two_hosts, message, NextHop.send) is :dropped(reason, :not_owed)
     and "{reason}" == words
   expect NextHop.send never called
 }
 
 test "a message with no budget is dropped at its destination too" {
   message: List<u8> = [1, 2, 1, 0, 0, 0, 0, 0, 1, 0, 0, 0, 0, 2, 0, 'h', 'i']
-  expect forward(2, two_hosts, message, NextHop.send) == :dropped(:budget_spent, :not_owed)
+  expect forwarder.forward(2, two_hosts, message, NextHop.send)
+    == :dropped(:budget_spent, :not_owed)
   expect NextHop.send never called
 }
 
 test "with any budget left, the destination is handed the message, and sends nothing" {
   message: List<u8> = [1, 2, 1, 1, 0, 0, 0, 0, 1, 0, 0, 0, 0, 2, 0, 'h', 'i']
-  expect forward(2, two_hosts, message, NextHop.send)
+  expect forwarder.forward(2, two_hosts, message, NextHop.send)
     == :delivered(header_via([1, 2], budget: 1, pointer: 1), copy "hi".bytes)
   expect NextHop.send never called
 }
@@ -60,7 +65,7 @@ test "a delivery needs no table, and the last segment's rule only marks it" {
     budget: 5,
   }
 
-  expect forward(2, HostTable(), arrived.encode("hi"), NextHop.send)
+  expect forwarder.forward(2, HostTable(), arrived.encode("hi"), NextHop.send)
     == :delivered(Header { ..arrived, is_marked: true }, copy "hi".bytes)
   expect NextHop.send never called
 }
@@ -73,36 +78,38 @@ test "only the relay that the current segment names sends a message on" {
     (Header { ..arrived, budget: 0 }, DropReason.wrong_host(2)),
     (Header { ..arrived, pointer: 3 }, DropReason.pointer_past_end),
   ] {
-    expect forward(3, three_hosts, header.encode("hi"), NextHop.send) == :dropped(reason, :not_owed)
+    expect forwarder.forward(3, three_hosts, header.encode("hi"), NextHop.send)
+      == :dropped(reason, :not_owed)
   }
 
   expect NextHop.send never called
 
   NextHop.send.answer_next(:sent)
-  expect forward(2, three_hosts, arrived.encode("hi"), NextHop.send) == :forwarded(3)
+  expect forwarder.forward(2, three_hosts, arrived.encode("hi"), NextHop.send) == :forwarded(3)
   leaving = Header { ..arrived, pointer: 2, budget: 4 }.encode("hi")
   expect sends() == [Send { to: endpoint_of(3), message: leaving }]
 }
 
 test "a message at its last segment isn't read by another host" {
   arrived = header_via([1, 2], budget: 5, pointer: 1)
-  expect forward(3, two_hosts, arrived.encode("hi"), NextHop.send)
+  expect forwarder.forward(3, two_hosts, arrived.encode("hi"), NextHop.send)
     == :dropped(:wrong_host(2), :not_owed)
   expect NextHop.send never called
 }
 
 test "a hop to the relay itself goes through the table like any other" {
   message = header_via([1, 1]).encode([])
-  expect forward(1, HostTable(), message, NextHop.send) == :dropped(:unknown_host(1), :not_owed)
+  expect forwarder.forward(1, HostTable(), message, NextHop.send)
+    == :dropped(:unknown_host(1), :not_owed)
 
   NextHop.send.answer_next(:sent)
-  expect forward(1, two_hosts, message, NextHop.send) == :forwarded(1)
+  expect forwarder.forward(1, two_hosts, message, NextHop.send) == :forwarded(1)
   expect dialed() == [endpoint_of(1)]
 }
 
 test "a failed send is a drop, and isn't tried again" {
   NextHop.send.answer_next(:failed)
-  outcome = forward(1, two_hosts, header_via([1, 2]).encode([]), NextHop.send)
+  outcome = forwarder.forward(1, two_hosts, header_via([1, 2]).encode([]), NextHop.send)
   expect outcome == :dropped(:send_failed(2), :not_owed) and NextHop.send.calls.size == 1
   expect outcome is :dropped(reason, :not_owed)
     and "{reason}" == "the message couldn't be sent to host 2"
@@ -110,6 +117,6 @@ test "a failed send is a drop, and isn't tried again" {
 
 test "a send with no clear answer isn't called a drop, and isn't tried again" {
   NextHop.send.answer_next(each(:timed_out, :canceled, :malformed))
-  outcome = forward(1, two_hosts, header_via([1, 2]).encode([]), NextHop.send)
+  outcome = forwarder.forward(1, two_hosts, header_via([1, 2]).encode([]), NextHop.send)
   expect outcome == :unconfirmed(2) and NextHop.send.calls.size == 1
 }

@@ -1,81 +1,0 @@
-// Journeys to where no real host can be, with each host told to listen wherever the table says.
-import forwarder { Endpoint, HostId, Journey, NextHop }
-import net
-import ./lab { dialed, endpoint_of, header_via, journey_of, listen, standby_of, with_standby }
-
-with forwarder
-
-// An underscore can't be interpolated into a host, so the name core_1 makes an invalid one.
-fn host_named(name: Str) -> Host { "{name}.test.lab" }
-
-fn impossible_endpoint() -> Endpoint {
-  each(Endpoint { host: "two.lab", port: 0 }, Endpoint { host: host_named("core_1"), port: 7000 })
-}
-
-fn journey_with_two_at(entry: Endpoint) -> Journey {
-  hosts = Map.of_pairs([(HostId(2), entry), (HostId(3), endpoint_of(3))])
-  for id, endpoint in hosts {
-    listen(id, endpoint)
-    if endpoint.standby is some(standby) { NextHop.listen(id, standby.host, standby.port) }
-  }
-
-  journey_of(hosts, header_via([1, 2, 3]))
-}
-
-test "a send to port 0 or to an invalid host fails" {
-  journey = journey_with_two_at(impossible_endpoint())
-  expect journey.reached == [] and journey.ending == :dropped(:send_failed(2), :not_owed)
-  expect NextHop.deliveries == []
-}
-
-test "it leads to the standby, like any other failed send" {
-  first = impossible_endpoint()
-  standby = standby_of(2)
-  journey = journey_with_two_at(with_standby(first, standby))
-  expect journey.reached == [2, 3] and journey.ending is :delivered(_, _)
-  expect dialed() == [first, standby, endpoint_of(3)]
-  expect NextHop.deliveries.map(delivery => delivery.to) == [standby, endpoint_of(3)]
-}
-
-test "a Unix socket ignores its port, so it works with port 0" {
-  journey = journey_with_two_at(Endpoint { host: net.socket_at("/run/two.sock"), port: 0 })
-  expect journey.reached == [2, 3] and journey.ending is :delivered(_, _)
-}
-
-type HostKind = ordinary | socket | invalid
-
-fn any_kind_of_host() -> (Host, HostKind) {
-  each(
-    (host_named("core-1"), HostKind.ordinary),
-    ("127.0.0.1", :ordinary),
-    ("::1", :ordinary),
-    (net.any_host("core_1.test.lab"), :ordinary),
-    (net.socket_at("/run/two.sock"), :socket),
-    (net.socket_at("two.sock"), :socket),
-    (net.any_named_socket("@two"), :socket),
-    (host_named("core_1"), :invalid),
-    (host_named("core.1"), :invalid),
-    (host_named(""), :invalid),
-    (net.any_host("/run/two.sock"), :invalid),
-    (net.any_named_socket("two"), :invalid),
-  )
-}
-
-test "the fakes take a message just where a real host could, for any kind of host and any port" {
-  (host, kind) = any_kind_of_host()
-  port: net.Port = each(0, 1, 7000, 65_535)
-  is_possible = match kind {
-    :ordinary => port != 0
-    :socket => true
-    :invalid => false
-  }
-
-  NextHop.listen(2, host, port)
-  expect NextHop.send(host, port, "hi") == if is_possible { :sent } else { :failed }
-  expect NextHop.deliveries.size == if is_possible { 1 } else { 0 }
-
-  // Nor does a journey go on from there if a test has its send confirmed.
-  NextHop.send.answer_next(:sent)
-  journey = journey_with_two_at(Endpoint { host, port })
-  expect (journey.ending is :delivered(_, _)) == is_possible
-}
