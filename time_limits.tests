@@ -67,6 +67,16 @@ test "a send that times out at its limit may have arrived, so nothing follows it
   }
 }
 
+test "with a limit of zero the provider is never asked, but a delivery needs no send" {
+  table = table_of([1, 2, 3, 4])
+  with NextHop = SlowHops { replies: [] } {
+    expect forward_with_limit(1, table, header_via([1, 2, 3]).encode("hi"), 0s) == :unconfirmed(2)
+    expect forward_with_limit(1, table, header_via([1]).encode("hi"), 0s)
+      == :delivered(header_via([1]), copy "hi".bytes)
+    expect NextHop.asked == []
+  }
+}
+
 test "a caller's deadline ends a stuck send, and the outcome is whatever the provider then says" {
   (answer, outcome) = each(
     (NextHop.send.timed_out, Outcome.unconfirmed(2)),

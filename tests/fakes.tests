@@ -1,7 +1,10 @@
 // The fake next hops by themselves. An importer's tests are only as true as these are.
 import forwarder { Delivery, Endpoint, HostId, Journey, NextHop }
 import net
-import ./lab { dialed, endpoint_of, header_via, journey_of, listen, standby_of, with_standby }
+import ./lab {
+  dialed, endpoint_of, header_via, journey_of, listen, standby_of, start_lab, take_down,
+  with_standby,
+}
 
 with forwarder
 
@@ -97,9 +100,34 @@ test "it leads to the standby, like any other failed send" {
   expect NextHop.deliveries.map(delivery => delivery.to) == [standby, endpoint_of(3)]
 }
 
+test "a standby at port 0 fails too, though its host was told to listen there" {
+  standby = Endpoint { host: "two-b.lab", port: 0 }
+  var hosts = start_lab()
+  hosts[2] = with_standby(endpoint_of(2), standby)
+  listen(2, standby)
+  take_down([endpoint_of(2)])
+
+  journey = journey_of(hosts, header_via([1, 2, 3]))
+  expect journey.reached == [] and journey.ending == :dropped(:send_failed(2), :not_owed)
+  expect dialed() == [endpoint_of(2), standby] and NextHop.deliveries == []
+}
+
 test "a Unix socket ignores its port, so it works with port 0" {
   journey = journey_with_two_at(Endpoint { host: net.socket_at("/run/two.sock"), port: 0 })
   expect journey.reached == [2, 3] and journey.ending is :delivered(_, _)
+}
+
+test "the fakes still tell a Unix socket's ports apart" {
+  socket = net.socket_at("/run/two.sock")
+  var hosts = start_lab()
+  hosts[2] = Endpoint { host: socket, port: 7000 }
+  header = header_via([1, 2, 3])
+
+  NextHop.listen(2, socket, 0)
+  expect journey_of(hosts, header).ending == :dropped(:send_failed(2), :not_owed)
+
+  NextHop.listen(2, socket, 7000)
+  expect journey_of(hosts, header).ending is :delivered(_, _)
 }
 
 type HostKind = ordinary | socket | invalid

@@ -25,6 +25,29 @@ test "a drop for an unknown host sends a notice back, with no mark and no rules"
   expect sends() == [Send { to: endpoint_of(2), message: notice }]
 }
 
+test "the mark and the strip of a send that fails leave no trace in its notice" {
+  hosts = start_lab()
+  take_down([endpoint_of(3)])
+  arrived = hex("01 04 01 07 02 00000001 00 00000002 03 00000003 00 00000004 00 6869")
+  expect forwarder.forward(2, hosts, arrived, NextHop.send) == :dropped(:send_failed(3), :sent)
+
+  leaving = hex("01 03 02 06 03 00000001 00 00000002 03 00000003 00 6869")
+  notice = hex("01 02 01 01 04 00000002 00 00000001 00 03 00000003 6869")
+  expect sends()
+    == [Send { to: endpoint_of(3), message: leaving }, Send { to: endpoint_of(1), message: notice }]
+}
+
+test "a notice for the relay itself goes through the table like any other" {
+  arrived = hex("01 03 01 07 02 00000002 00 00000002 00 00000009 00 6869")
+  expect forwarder.forward(2, table_of([1, 3, 4]), arrived, NextHop.send)
+    == :dropped(:unknown_host(9), :not_sent)
+  expect NextHop.send never called
+
+  expect outcome_at(2, arrived) == :dropped(:unknown_host(9), :sent)
+  notice = hex("01 02 01 01 04 00000002 00 00000002 00 02 00000009 6869")
+  expect sends() == [Send { to: endpoint_of(2), message: notice }]
+}
+
 test "no notice is owed for a message that doesn't ask, for a notice, or for one that says both" {
   for flags in ["00", "01", "04", "05"] {
     expect outcome_at(3, to_unknown_host(flags)) == :dropped(:unknown_host(9), :not_owed)
@@ -185,6 +208,23 @@ test "the sender learns which host is down, and which message was dropped" {
   }
 
   expect were_sends_to([2, 3, 4, 2, 1])
+}
+
+test "a notice goes all the way back, even past where the journey began" {
+  journey = journey_of(start_lab(), header_via([1, 2, 3, 9], pointer: 1, kind: :asks_for_notice))
+  expect journey.reached == [3] and journey.ending == :dropped(:unknown_host(9), :sent)
+  expect journey.notice
+    == NoticeJourney { reached: [2, 1], ending: learns(3, :unknown_host, 9, "hi") }
+}
+
+test "a journey may start with a notice, whose rules apply as any message's do" {
+  notice = hex("01 03 00 03 04 00000003 03 00000002 00 00000001 00 03 00000004 6869")
+  expect forwarder.follow(start_lab(), notice, NextHop.send) == Journey {
+    reached: [2],
+    message: hex("01 02 01 02 05 00000003 03 00000002 00 03 00000004 6869"),
+    ending: learns(3, :send_failed, 4, "hi"),
+    notice: none,
+  }
 }
 
 test "a notice is dropped where the way back is broken, and causes no other" {
