@@ -15,8 +15,8 @@ must not panic
 
 import net { Host, Port }
 import ./header
-import ./hop { Hop, owed_notice }
-import ./notice
+import ./hop { Hop }
+import ./notice { owed_notice }
 
 pub type HostId = header.HostId
 pub type Segment = header.Segment
@@ -74,26 +74,13 @@ pub fn forward(
   message: [u8],
   send: fn(Host, Port, [u8]) -> NextHop.send,
 ) -> Outcome {
-  relay_alone(own_id, hosts, message, send) catch reason {
-    :dropped(reason, notify(own_id, hosts, message, reason, send))
+  relay_without_notice(own_id, hosts, message, send) catch reason {
+    :dropped(reason, send_notice(own_id, hosts, message, reason, send))
   }
 }
 
-// Sends the notice that's owed for a drop, if any, as an ordinary first hop.
-fn notify(
-  own_id: HostId,
-  hosts: HostTable,
-  dropped: [u8],
-  reason: DropReason,
-  send: fn(Host, Port, [u8]) -> NextHop.send,
-) -> NoticeStatus {
-  owed = owed_notice(own_id, dropped, reason) else return :not_owed
-  outcome = relay_alone(own_id, hosts, owed, send) catch _ { return :not_sent }
-  if outcome is :forwarded(_) { :sent } else { :unconfirmed }
-}
-
-// Relays a message and makes no notice. A drop is a failure here.
-fn relay_alone(
+// Does all that `forward` does until a drop, which is a failure here.
+fn relay_without_notice(
   own_id: HostId,
   hosts: HostTable,
   message: [u8],
@@ -111,6 +98,23 @@ fn relay_alone(
         :timed_out | :canceled | :malformed => :unconfirmed(id)
       }
     }
+  }
+}
+
+// Sends the notice that's owed for a drop, if any.
+fn send_notice(
+  own_id: HostId,
+  hosts: HostTable,
+  dropped: [u8],
+  reason: DropReason,
+  send: fn(Host, Port, [u8]) -> NextHop.send,
+) -> NoticeStatus {
+  (id, owed) = owed_notice(own_id, dropped, reason) else return :not_owed
+  endpoint = hosts.get(id) else return :not_sent
+  match send_to(endpoint, owed, send) {
+    :sent => :sent
+    :failed => :not_sent
+    :timed_out | :canceled | :malformed => :unconfirmed
   }
 }
 

@@ -96,10 +96,8 @@ pub fn Header.decode(message: [u8]) -> (Header, [u8]) fails Malformed {
   (Header { segments, budget, pointer, is_marked: flags & marked_flag != 0, kind }, message[end..])
 }
 
-// Looks only at the flags, so that a relay needn't decode every message that it drops again.
-pub fn has_asks_flag(message: [u8]) -> Bool {
-  message.get(4) is some(flags) and flags & asks_flag != 0
-}
+// The kind that a message's flags give, without the cost of decoding or checking the rest.
+pub fn peek_kind(message: [u8]) -> Kind? { kind_of(try message.get(4)) }
 
 fn kind_of(flags: u8) -> Kind? {
   match flags & ~marked_flag {
@@ -170,6 +168,20 @@ pub spec fn is_well_formed(message: [u8]) -> Bool {
     and message[4] <= 5
     and message.size >= 5 + 5 * Int(message[1])
     and every i in 0..Int(message[1]) { message[9 + 5 * i] <= 3 }
+}
+
+pub spec fn is_notice(message: [u8]) -> Bool { is_well_formed(message) and message[4] is 4 | 5 }
+
+pub spec fn host_at(message: [u8], index: Int) -> HostId {
+  require is_well_formed(message), 0 <= index < message[1]
+
+  message.load_be32(5 + 5 * index)
+}
+
+pub spec fn payload_of(message: [u8]) -> [u8] {
+  require is_well_formed(message)
+
+  message[5 + 5 * Int(message[1])..]
 }
 
 // Each message that isn't well formed has just one problem for which this is true.

@@ -2,10 +2,12 @@
 import net { Host, Port }
 import tasks
 import ./forwarder { HostId, HostTable, NextHop, Outcome }
-import ./header { Header, is_encoding, is_first_problem, is_well_formed }
+import ./header { Header, is_encoding, is_first_problem, is_notice, is_well_formed }
 import ./hop {
-  Hop, awaits_notice, can_advance, can_deliver, can_end, host_at, is_delivery, is_for, is_notice,
-  is_notice_for, is_reading, is_rewrite, is_unreadable, next_host_id,
+  Hop, can_advance, can_deliver, can_end, is_delivery, is_for, is_rewrite, next_host_id,
+}
+import ./notice {
+  awaits_notice, is_notice_for, is_owed, is_reading, is_unreadable, previous_host_id,
 }
 
 pub fn reencodes_to_same_bytes(message: [u8]) -> Bool {
@@ -82,7 +84,7 @@ pub fn relay(own_id: HostId, hosts: HostTable, message: [u8], limit: Duration?) 
 
   // It tries the next host's endpoints until a send doesn't fail. The only other sends are of a
   // notice that's owed, which tries the previous host's in the same way.
-  claim if can_notify and is_owed(message, result) {
+  claim if can_notify and owes_notice(message, result) {
     has_tried(message_tries, notice_tries)
   } else if goes_on {
     has_tried(0, message_tries)
@@ -93,7 +95,8 @@ pub fn relay(own_id: HostId, hosts: HostTable, message: [u8], limit: Duration?) 
   // With no standbys, that's one send for the message, and one for its notice.
   claim if (every _, endpoint in hosts { endpoint.standby is none }) {
     NextHop.send.calls.size
-      == (if goes_on { 1 } else { 0 }) + if can_notify and is_owed(message, result) { 1 } else { 0 }
+      == (if goes_on { 1 } else { 0 })
+        + if can_notify and owes_notice(message, result) { 1 } else { 0 }
   }
 
   // Inside `before`, the count is of the earlier sends. So the message's own sends come first.
@@ -117,12 +120,13 @@ pub fn relay(own_id: HostId, hosts: HostTable, message: [u8], limit: Duration?) 
           port,
         )
         and if message[3] == 0 {
-          is_notice_for(message, 1, own_id, 1, leaving)
+          is_notice_for(message, :budget_spent, own_id, leaving)
         } else if goes_on {
           NextHop.send returned :failed
-            and is_notice_for(message, 3, next_host_id(message), 1, leaving)
+            and is_notice_for(message, :send_failed, next_host_id(message), leaving)
         } else {
-          can_advance(message) and is_notice_for(message, 2, next_host_id(message), 1, leaving)
+          can_advance(message)
+            and is_notice_for(message, :unknown_host, next_host_id(message), leaving)
         }
     }
   }
@@ -204,7 +208,7 @@ pub fn relay(own_id: HostId, hosts: HostTable, message: [u8], limit: Duration?) 
 
   // So is what it says of the notice.
   claim if result is :dropped(_, status) {
-    if not is_owed(message, result) {
+    if not owes_notice(message, result) {
       status is :not_owed
     } else if not can_notify {
       status is :not_sent
@@ -222,15 +226,8 @@ pub fn relay(own_id: HostId, hosts: HostTable, message: [u8], limit: Duration?) 
   forwarder.forward(own_id, hosts, message, NextHop.send)
 }
 
-spec fn is_owed(message: [u8], outcome: Outcome) -> Bool {
-  awaits_notice(message)
-    and outcome is :dropped(:budget_spent | :unknown_host(_) | :send_failed(_), _)
-}
-
-spec fn previous_host_id(message: [u8]) -> HostId {
-  require awaits_notice(message)
-
-  host_at(message, Int(message[2]) - 1)
+spec fn owes_notice(message: [u8], outcome: Outcome) -> Bool {
+  outcome is :dropped(reason, _) and is_owed(message, reason)
 }
 
 spec fn endpoint_count(hosts: HostTable, id: HostId) -> Int {
