@@ -170,10 +170,32 @@ pub spec fn is_well_formed(message: [u8]) -> Bool {
     and every i in 0..Int(message[1]) { message[9 + 5 * i] <= 3 }
 }
 
+pub spec fn count_of(message: [u8]) -> Int {
+  require message.size >= 5
+
+  Int(message[1])
+}
+
+pub spec fn pointer_of(message: [u8]) -> Int {
+  require message.size >= 5
+
+  Int(message[2])
+}
+
+pub spec fn budget_of(message: [u8]) -> Int {
+  require message.size >= 5
+
+  Int(message[3])
+}
+
+pub spec fn asks_for_notice(message: [u8]) -> Bool {
+  is_well_formed(message) and message[4] is 2 | 3
+}
+
 pub spec fn is_notice(message: [u8]) -> Bool { is_well_formed(message) and message[4] is 4 | 5 }
 
 pub spec fn host_at(message: [u8], index: Int) -> HostId {
-  require is_well_formed(message), 0 <= index < message[1]
+  require is_well_formed(message), 0 <= index < count_of(message)
 
   message.load_be32(5 + 5 * index)
 }
@@ -181,7 +203,7 @@ pub spec fn host_at(message: [u8], index: Int) -> HostId {
 pub spec fn payload_of(message: [u8]) -> [u8] {
   require is_well_formed(message)
 
-  message[5 + 5 * Int(message[1])..]
+  message[5 + 5 * count_of(message)..]
 }
 
 // Each message that isn't well formed has just one problem for which this is true.

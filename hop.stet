@@ -1,6 +1,9 @@
 // One hop: what a relay makes of a message, before it sends anything.
 
-import ./header { Header, HostId, Malformed, host_at, is_encoding, is_notice, is_well_formed }
+import ./header {
+  Header, HostId, Malformed, budget_of, count_of, host_at, is_encoding, is_notice, is_well_formed,
+  payload_of, pointer_of,
+}
 import ./notice { Notice, is_reading, is_unreadable, read_notice }
 
 pub type DropReason =
@@ -34,7 +37,8 @@ pub type Hop =
 // Checks the header, and applies the current segment's rule. Unless that segment is the last, it
 // then advances the pointer and spends one hop.
 pub fn Hop.prepare(own_id: HostId, message: [u8]) -> Hop fails DropReason {
-  claim succeeds == (is_for(own_id, message) and message[3] > 0 and not is_unreadable(message))
+  claim succeeds
+    == (is_for(own_id, message) and budget_of(message) > 0 and not is_unreadable(message))
   claim if succeeds {
     match result {
       :onward(id, leaving) =>
@@ -71,20 +75,23 @@ pub fn advance(take header: Header, payload: [u8]) -> (HostId, List<u8>) {
   (header.segments[header.pointer].host_id, header.encode(payload))
 }
 
-// One hop again, for claims, in terms of the bytes that arrive and leave. Byte 1 is the number of
-// segments, 2 is the pointer, 3 is the budget and 4 is the flags.
+// One hop again, for claims, in terms of the bytes that arrive and leave. Byte 4 is the flags.
 
 // Whether the message has a current segment, and that segment names this host.
 pub spec fn is_for(id: HostId, message: [u8]) -> Bool {
-  is_well_formed(message) and message[2] < message[1] and host_at(message, message[2]) == id
+  is_well_formed(message)
+    and pointer_of(message) < count_of(message)
+    and host_at(message, pointer_of(message)) == id
 }
 
 pub spec fn can_advance(message: [u8]) -> Bool {
-  is_well_formed(message) and Int(message[2]) + 1 < message[1] and message[3] > 0
+  is_well_formed(message) and pointer_of(message) + 1 < count_of(message) and budget_of(message) > 0
 }
 
 pub spec fn can_end(message: [u8]) -> Bool {
-  is_well_formed(message) and Int(message[2]) + 1 == message[1] and message[3] > 0
+  is_well_formed(message)
+    and pointer_of(message) + 1 == count_of(message)
+    and budget_of(message) > 0
 }
 
 pub spec fn can_deliver(message: [u8]) -> Bool { can_end(message) and not is_notice(message) }
@@ -92,32 +99,32 @@ pub spec fn can_deliver(message: [u8]) -> Bool { can_end(message) and not is_not
 pub spec fn next_host_id(message: [u8]) -> HostId {
   require can_advance(message)
 
-  host_at(message, Int(message[2]) + 1)
+  host_at(message, pointer_of(message) + 1)
 }
 
 // This settles every byte that leaves.
 pub spec fn is_rewrite(arrived: [u8], leaving: [u8]) -> Bool {
   require can_advance(arrived)
 
-  rule = arrived[9 + 5 * Int(arrived[2])]
-  count = if rule is 2 | 3 { Int(arrived[2]) + 2 } else { Int(arrived[1]) }
+  rule = arrived[9 + 5 * pointer_of(arrived)]
+  count = if rule is 2 | 3 { pointer_of(arrived) + 2 } else { count_of(arrived) }
   end = 5 + 5 * count
   leaving.size >= end
     and leaving[0] == arrived[0]
-    and leaving[1] == count
-    and leaving[2] == Int(arrived[2]) + 1
-    and leaving[3] == Int(arrived[3]) - 1
+    and count_of(leaving) == count
+    and pointer_of(leaving) == pointer_of(arrived) + 1
+    and budget_of(leaving) == budget_of(arrived) - 1
     and leaving[4]
       == Int(arrived[4]) + (if rule is 1 | 3 and arrived[4] is 0 | 2 | 4 { 1 } else { 0 })
     and leaving[5..end] == arrived[5..end]
-    and leaving[end..] == arrived[5 + 5 * Int(arrived[1])..]
+    and leaving[end..] == payload_of(arrived)
 }
 
 // This settles all that's handed over: it's what arrived, but for the last segment's mark.
 pub spec fn is_delivery(arrived: [u8], header: Header, payload: [u8]) -> Bool {
   require can_deliver(arrived)
 
-  rule = arrived[9 + 5 * Int(arrived[2])]
+  rule = arrived[9 + 5 * pointer_of(arrived)]
   was_marked = arrived[4] is 1 | 3 | 5
   header.is_marked == (was_marked or rule is 1 | 3)
     and is_encoding(arrived, Header { ..header, is_marked: was_marked }, payload)

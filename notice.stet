@@ -5,7 +5,10 @@
 //   4 bytes  the big-endian id of the host concerned
 //   the rest the first 16 bytes of the dropped payload, or all of a shorter one
 
-import ./header { Header, HostId, host_at, is_notice, is_well_formed, payload_of, peek_kind }
+import ./header {
+  Header, HostId, asks_for_notice, budget_of, count_of, host_at, is_notice, payload_of, peek_kind,
+  pointer_of,
+}
 import ./hop { DropReason, advance, can_end }
 
 const fixed_size = 5
@@ -74,7 +77,7 @@ pub fn read_notice(dropped_by: HostId, payload: [u8]) -> Notice? {
 
 // Whether the message asks for a notice, and has left its sender.
 pub spec fn awaits_notice(message: [u8]) -> Bool {
-  is_well_formed(message) and message[4] is 2 | 3 and 0 < message[2] < message[1]
+  asks_for_notice(message) and 0 < pointer_of(message) < count_of(message)
 }
 
 pub spec fn is_owed(dropped: [u8], reason: DropReason) -> Bool {
@@ -84,7 +87,7 @@ pub spec fn is_owed(dropped: [u8], reason: DropReason) -> Bool {
 pub spec fn previous_host_id(message: [u8]) -> HostId {
   require awaits_notice(message)
 
-  host_at(message, Int(message[2]) - 1)
+  host_at(message, pointer_of(message) - 1)
 }
 
 // This settles every byte of the notice for a drop, as it leaves the relay that made it.
@@ -96,14 +99,14 @@ pub spec fn is_notice_for(
 ) -> Bool {
   require awaits_notice(dropped)
 
-  pointer = Int(dropped[2])
+  pointer = pointer_of(dropped)
   end = 5 + 5 * (pointer + 1)
   excerpt_size = min(16, payload_of(dropped).size)
   sent.size == end + 5 + excerpt_size
     and sent[0] == 1
-    and sent[1] == pointer + 1
-    and sent[2] == 1
-    and sent[3] == pointer
+    and count_of(sent) == pointer + 1
+    and pointer_of(sent) == 1
+    and budget_of(sent) == pointer
     and sent[4] == 4
     and (every i in 0..pointer + 1 { sent.load_be32(5 + 5 * i) == host_at(dropped, pointer - i) })
     and (every i in 0..pointer + 1 { sent[9 + 5 * i] == 0 })

@@ -2,7 +2,10 @@
 import net { Host, Port }
 import tasks
 import ./forwarder { HostId, HostTable, NextHop, Outcome }
-import ./header { Header, is_encoding, is_first_problem, is_notice, is_well_formed }
+import ./header {
+  Header, asks_for_notice, budget_of, count_of, is_encoding, is_first_problem, is_notice,
+  is_well_formed, payload_of, pointer_of,
+}
 import ./hop {
   Hop, can_advance, can_deliver, can_end, is_delivery, is_for, is_rewrite, next_host_id,
 }
@@ -119,7 +122,7 @@ pub fn relay(own_id: HostId, hosts: HostTable, message: [u8], limit: Duration?) 
           host,
           port,
         )
-        and if message[3] == 0 {
+        and if budget_of(message) == 0 {
           is_notice_for(message, :budget_spent, own_id, leaving)
         } else if goes_on {
           NextHop.send returned :failed
@@ -134,12 +137,13 @@ pub fn relay(own_id: HostId, hosts: HostTable, message: [u8], limit: Duration?) 
   // Nothing can circle for ever or multiply. The pointer only moves on, and the budget only falls,
   // unless a message that asks for a notice gives way to one. A notice stays a notice.
   claim before NextHop.send(_, _, leaving) {
-    if message[4] is 2 | 3 and is_notice(leaving) {
+    if asks_for_notice(message) and is_notice(leaving) {
       leaving.size <= message.size + 5
     } else {
-      message[2] < leaving[2] < leaving[1] <= message[1]
-        and leaving[3] < message[3]
-        and leaving[4] / 2 == message[4] / 2
+      pointer_of(message) < pointer_of(leaving) < count_of(leaving) <= count_of(message)
+        and budget_of(leaving) < budget_of(message)
+        and asks_for_notice(leaving) == asks_for_notice(message)
+        and is_notice(leaving) == is_notice(message)
         and leaving.size <= message.size
     }
   }
@@ -173,12 +177,14 @@ pub fn relay(own_id: HostId, hosts: HostTable, message: [u8], limit: Duration?) 
   }
 
   // Nor is a message with no budget, wherever it is on its route.
-  claim if is_ours { (result is :dropped(:budget_spent, _)) == (message[3] == 0) }
+  claim if is_ours {
+    (result is :dropped(:budget_spent, _)) == (budget_of(message) == 0)
+  }
 
   // It delivers exactly the messages that end here, and hands over just the bytes after the header.
   claim (result is :delivered(_, _)) == (is_ours and can_deliver(message))
   claim if result is :delivered(_, payload) {
-    NextHop.send never called and payload == message[5 + 5 * Int(message[1])..]
+    NextHop.send never called and payload == payload_of(message)
   }
 
   // It reads exactly the notices that end here and can be read.
@@ -196,9 +202,10 @@ pub fn relay(own_id: HostId, hosts: HostTable, message: [u8], limit: Duration?) 
     :notice(notice) => is_ours and is_reading(message, notice)
     :dropped(:malformed(problem), _) =>
       not is_well_formed(message) and is_first_problem(message, problem)
-    :dropped(:pointer_past_end, _) => is_well_formed(message) and message[2] >= message[1]
+    :dropped(:pointer_past_end, _) =>
+      is_well_formed(message) and pointer_of(message) >= count_of(message)
     :dropped(:wrong_host(id), _) => is_for(id, message) and id != own_id
-    :dropped(:budget_spent, _) => is_ours and message[3] == 0
+    :dropped(:budget_spent, _) => is_ours and budget_of(message) == 0
     :dropped(:unknown_host(id), _) =>
       is_ours and can_advance(message) and id == next_host_id(message) and not hosts.has(id)
     :dropped(:send_failed(id), _) =>
