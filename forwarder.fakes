@@ -1,19 +1,23 @@
 // Fake next hops, for testing a host table offline. A test gets them by saying `with forwarder`.
 
-// `to` is just the host and port that took the message, so it never has a standby.
+// A host and a port, where an Endpoint is a table's entry and may have a standby too.
+data Address { host: Host, port: Port }
+
+// A message that a listener took. `to` has no standby, and is an Endpoint so that a test can
+// compare it with its table's entries.
 pub data Delivery { to: Endpoint, message: List<u8> }
 
 // Only an endpoint that's listening takes a message, and at first none is. `deliveries` has every
 // message that an endpoint took, whatever the relay there then made of it.
 pub shared type FakeNextHops {
-  listeners: Map<Endpoint, HostId> = Map(),
+  listeners: Map<Address, HostId> = Map(),
   pub readonly deliveries: List<Delivery> = [],
 }
 
 // Puts the relay with this id at an endpoint, in place of any that was there. Where no real host
 // can be, it does nothing, so sends there still fail.
 pub fn FakeNextHops.listen(edit self, id: HostId, host: Host, port: Port) {
-  if can_be_dialed(host, port) { @listeners[Endpoint { host, port }] = id }
+  if can_be_dialed(host, port) { @listeners[Address { host, port }] = id }
 }
 
 // Stet turns every invalid host into "\0". A Unix socket ignores its port.
@@ -22,17 +26,17 @@ fn can_be_dialed(host: Host, port: Port) -> Bool {
 }
 
 pub fn FakeNextHops.take_down(edit self, host: Host, port: Port) {
-  _ = @listeners.swap_remove(Endpoint { host, port })
+  _ = @listeners.swap_remove(Address { host, port })
 }
 
 // Use this, and not `NextHop.listeners`, which copies the whole map each time that it's read.
-fn FakeNextHops.listener_at(self, at: Endpoint) -> HostId? { @listeners.get(at) }
+fn FakeNextHops.listener_at(self, at: Address) -> HostId? { @listeners.get(at) }
 
 pub FakeNextHops is NextHop {
   fn send(edit self, host: Host, port: Port, message: [u8]) -> NextHop.send {
-    to = Endpoint { host, port }
+    to = Address { host, port }
     if not @listeners.has(to) { return :failed }
-    @deliveries.push(Delivery { to, message })
+    @deliveries.push(Delivery { to: Endpoint { host: to.host, port }, message })
     :sent
   }
 }
@@ -59,55 +63,68 @@ pub fn follow(
   send: fn(Host, Port, [u8]) -> NextHop.send,
   own_tables: Map<HostId, HostTable> = Map(),
 ) -> Journey {
-  first = first_relay(message) catch reason {
-    return Journey { reached: [], message, ending: :dropped(reason, :not_owed) }
+  (decoded, _) = Header.decode(message) catch problem {
+    return no_journey(message, :malformed(problem))
   }
 
-  (journey, last_send) = follow_from(first, hosts, message, send, own_tables)
-  if journey.ending is not :dropped(_, :sent) { return journey }
+  first = decoded.segments.get(decoded.pointer) else return no_journey(message, :pointer_past_end)
 
-  // The last send was the notice's first hop, so its current segment names the host that it's for.
-  sent = last_send else panic("a notice was sent with no send")
-  id = first_relay(sent.message) catch _ { panic("a notice has no current segment") }
-  listener = NextHop.listener_at(sent.to)
-    else return Journey { ..journey, notice: NoticeJourney { reached: [], ending: :forwarded(id) } }
+  start = take_turn(first.host_id, message, hosts, own_tables, send)
+  (reached, end) = follow_sends(start, hosts, own_tables, send)
+  var notice: NoticeJourney? = none
+  if end.outcome is :dropped(_, :sent) {
+    // The last relay made a notice by itself, and forwarded it to the host before it on the route.
+    previous = decoded.segments[decoded.pointer + reached.size - 1].host_id
+    turned_back = Turn { arrived: [], outcome: :forwarded(previous), last_send: end.last_send }
+    (reached_back, notice_end) = follow_sends(turned_back, hosts, own_tables, send)
+    notice = NoticeJourney { reached: reached_back, ending: notice_end.outcome }
+  }
 
-  (back, _) = follow_from(listener, hosts, sent.message, send, own_tables)
-  Journey { ..journey, notice: NoticeJourney { reached: [id] + back.reached, ending: back.ending } }
+  Journey { reached, message: end.arrived, ending: end.outcome, notice }
 }
 
-// Follows just one message, from the relay `first`. It also returns the last relay's last send.
-fn follow_from(
-  first: HostId,
+// A message with no current segment has no relay to start at, and any relay would drop it alike.
+fn no_journey(message: [u8], reason: DropReason) -> Journey {
+  Journey { reached: [], message, ending: :dropped(reason, :not_owed) }
+}
+
+// What a relay tried to send, whether or not anyone took it.
+data Send { to: Address, message: List<u8> }
+
+// What one relay got, and what it did about it.
+data Turn { arrived: List<u8>, outcome: Outcome, last_send: Send? }
+
+fn take_turn(
+  id: HostId,
+  take arrived: List<u8>,
   hosts: HostTable,
-  message: [u8],
-  send: fn(Host, Port, [u8]) -> NextHop.send,
   own_tables: Map<HostId, HostTable>,
-) -> (Journey, Delivery?) {
-  var here = first, reached = List<HostId>(), arrived = copy message
-  loop {
-    var last_send: Delivery? = none
-    outcome = forward(here, own_tables.get(here) else hosts, arrived, (host, port, bytes) => {
-      last_send = Delivery { to: Endpoint { host, port }, message: bytes }
-      send(host, port, bytes)
-    })
+  send: fn(Host, Port, [u8]) -> NextHop.send,
+) -> Turn {
+  var last_send: Send? = none
+  outcome = forward(id, own_tables.get(id) else hosts, arrived, (host, port, bytes) => {
+    last_send = Send { to: Address { host, port }, message: bytes }
+    send(host, port, bytes)
+  })
 
-    // If nobody listens there by now, no relay reads what was sent.
-    if outcome is :forwarded(id)
-        and last_send is some(sent)
-        and NextHop.listener_at(sent.to) is some(listener) {
-      here = listener
-      reached.push(id)
-      arrived = sent.message
-    } else {
-      return (Journey { reached, message: arrived, ending: outcome }, last_send)
-    }
-  }
+  Turn { arrived, outcome, last_send }
 }
 
-// The host that the current segment names. If there's none, any relay drops it for this reason.
-fn first_relay(message: [u8]) -> HostId fails DropReason {
-  (decoded, _) = Header.decode(message) catch problem { fail :malformed(problem) }
-  current = decoded.segments.get(decoded.pointer) else fail :pointer_past_end
-  current.host_id
+// For as long as each relay forwards, this gives a turn to the one that listens where it sent. If
+// nobody listens there by now, no relay reads it. It returns the ids reached, and the last turn.
+fn follow_sends(
+  take start: Turn,
+  hosts: HostTable,
+  own_tables: Map<HostId, HostTable>,
+  send: fn(Host, Port, [u8]) -> NextHop.send,
+) -> (List<HostId>, Turn) {
+  var turn = start, reached = List<HostId>()
+  while turn.outcome is :forwarded(id) {
+    sent = turn.last_send.take() else break
+    listener = NextHop.listener_at(sent.to) else break
+    reached.push(id)
+    turn = take_turn(listener, sent.message, hosts, own_tables, send)
+  }
+
+  (reached, turn)
 }
