@@ -4,7 +4,7 @@ A Stet package that relays messages whose sender chose the whole path. For each 
 Add it with `stet add DIR lab/forwarder`, where DIR is this folder. It needs no grants.
 
 ## Relaying
-You supply the relay's own host id, the table of hosts, and the transport, as a provider of the port `NextHop`. This one only prints. demo/main.stet has one for UDP, and `stet build demo/main.stet -o tmp/demo` builds it.
+You supply the relay's own host id, the table of hosts, and the transport, as a provider of the port `NextHop`. This one only prints. demo/udp.stet has one for UDP, and `stet build demo/main.stet -o tmp/demo` builds it.
 
 ```stet
 import lab/forwarder { Endpoint, Header, HostTable, NextHop, Segment }
@@ -300,7 +300,7 @@ Outcomes and headers:
 - Decoding accepts exactly the well-formed headers, and refuses the others with the same `why` as a relay does. Encoding a decoded message gives back the same bytes, and decoding an encoded one gives back the same header and payload.
 - No message makes a relay panic, short of running out of memory, or loop forever. That doesn't cover your provider, which may do either.
 
-Those proofs stop at your provider, and take its answer on trust. The demo's UDP provider has its own (demo/main.stet), which stop at the socket:
+Those proofs stop at your provider, and take its answer on trust. The demo's UDP provider has its own (demo/udp.stet), which stop at the socket:
 - It gives the socket the whole message, once, for the host and port that it was given.
 - It answers `:sent` exactly when the socket took the message, and `:failed` exactly when the socket refused it or was closed. UDP can still lose or double a datagram, so `:forwarded` doesn't mean that it arrived.
 

@@ -1,7 +1,6 @@
 import backoff
 import error
 import fake_net
-import forwarder { Outcome }
 
 with fake_net
 
@@ -54,7 +53,7 @@ test "the largest datagram arrives whole, and one byte more is dropped" {
   }
 
   expect receive(destination) == Header { ..two_stops, pointer: 1, budget: 0 }.encode(payload)
-  expect receive(destination) fails :nothing_arrived
+  expect tasks.limit_waits(5s, () => receive(destination)) fails NothingArrived {}
 }
 
 test "a send that breaks off isn't shown as one that got through" {
