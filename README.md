@@ -6,12 +6,12 @@ Add it with `stet add DIR lab/forwarder`, where DIR is this folder. It needs no 
 ## Relaying
 You supply the relay's own host id, the table of hosts, and the transport, as a provider of the port `NextHop`. This one only prints. demo/udp.stet has one for UDP, and `stet build demo/main.stet -o tmp/demo` builds it.
 
-```stet
-import lab/forwarder { Endpoint, Header, HostTable, NextHop, Segment }
+```stet name=program
+import lab/forwarder { Endpoint, Header, HostId, HostTable, NextHop, Outcome, Segment }
 import net
 import tasks
 
-const own_id = 1  // A relay needn't be in its own table.
+const own_id: HostId = 1  // A relay needn't be in its own table.
 
 fn lab_hosts() -> HostTable {
   var hosts = HostTable()
@@ -38,15 +38,19 @@ PrintedHops is NextHop {
   }
 }
 
+fn report(outcome: Outcome) {
+  match outcome {
+    :forwarded(id) => Console.print("forwarded to host {id}")
+    :delivered(_, payload) => Console.print("read {payload.utf8_lossy()}")
+    :notice(notice) => Console.print("host {notice.dropped_by} dropped a message")
+    :dropped(reason, _) => Console.print("dropped: {reason}")
+    :unconfirmed(id) => Console.print("host {id} may not have got it")
+  }
+}
+
 fn main() {
   with NextHop = PrintedHops {} {
-    match forwarder.forward(own_id, lab_hosts(), greeting(), NextHop.send) {
-      :forwarded(id) => Console.print("forwarded to host {id}")
-      :delivered(_, payload) => Console.print("read {payload.utf8_lossy()}")
-      :notice(notice) => Console.print("host {notice.dropped_by} dropped a message")
-      :dropped(reason, _) => Console.print("dropped: {reason}")
-      :unconfirmed(id) => Console.print("host {id} may not have got it")
-    }
+    report(forwarder.forward(own_id, lab_hosts(), greeting(), NextHop.send))
   }
 }
 ```
@@ -80,7 +84,7 @@ A send to an invalid host or to port 0 fails, as a real one would, even if you l
 
 `follow` runs a message along its whole route over those fakes, as if every host were a relay with the table that you pass. To give some relays their own, pass a `Map<HostId, HostTable>` as `own_tables`. It starts at the relay that the current segment names, and after each send it goes on as the relay that listens at that endpoint. So an entry that points at the wrong live host ends the journey in `:dropped(:wrong_host(id), :not_owed)`.
 
-```stet
+```stet name=journey
 test "the table reaches the edge by way of the core" with forwarder {
   NextHop.listen(2, "core.lab", 7000)
   NextHop.listen(3, "edge.lab", 7000)
@@ -178,7 +182,7 @@ fn site_hosts() -> HostTable {
 
 The test writes out where the hosts really listen. If it took that from the table, any mistake would be in both.
 
-```stet
+```stet name=links
 test "each link of each host leads to that host" with forwarder {
   listeners = [
     (2, Endpoint { host: "two.lab", port: 7000 }),
@@ -216,9 +220,7 @@ test "each link of each host leads to that host" with forwarder {
 ## Time limits
 Put the limit on each send, and not around `forward`. Then a send that fails at its limit still leads to the standby, and a drop to any notice that it owes, since each gets a new limit.
 
-```stet
-import lab/forwarder { HostId, Outcome }
-
+```stet name=time-limit
 fn forward_with_limit(id: HostId, hosts: HostTable, message: [u8], limit: Duration) -> Outcome {
   forwarder.forward(id, hosts, message, (host, port, bytes) => {
     tasks.limit_waits(limit, () => NextHop.send(host, port, bytes))

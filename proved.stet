@@ -26,7 +26,7 @@ fn Call.run(self) -> Outcome {
   forwarder.forward(@own_id, @hosts, @message, NextHop.send)
 }
 
-// A relay that limits its waiting as README.md advises. test/readme.sh keeps the two the same.
+// A relay that limits its waiting as README.md advises. test/time_limit.sh keeps them the same.
 pub fn forward_with_limit(id: HostId, hosts: HostTable, message: [u8], limit: Duration) -> Outcome {
   forwarder.forward(id, hosts, message, (host, port, bytes) => {
     tasks.limit_waits(limit, () => NextHop.send(host, port, bytes))

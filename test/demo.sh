@@ -1,9 +1,6 @@
 #!/bin/sh
 # Builds the demo, and runs it over real UDP sockets on the loopback address.
-set -e
-
-folder=$(mktemp -d)
-trap 'rm -r "$folder"' EXIT
+. test/common.sh
 
 stet build demo/main.stet -o "$folder/demo"
 "$folder/demo" > "$folder/output"

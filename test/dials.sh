@@ -1,11 +1,7 @@
 #!/bin/sh
 # Forwarding counts as dialing, so a caller's `uses` list has to name the operation. Naming only the
 # port would be enough if `NextHop.send` lost its verb.
-set -e
-
-package=$PWD
-folder=$(mktemp -d)
-trap 'rm -r "$folder"' EXIT
+. test/common.sh
 
 check_caller_that_uses() {
   cat > src/main.stet <<END
@@ -20,13 +16,15 @@ END
   stet check
 }
 
-stet new "$folder/app" tool empty
-cd "$folder/app"
-stet add "$package" lab/forwarder
-
+start_importer
 check_caller_that_uses NextHop.send
 if check_caller_that_uses NextHop > "$folder/output" 2>&1; then
   echo "A caller could dial without saying so." >&2
   exit 1
 fi
 grep 'missing-uses: `relay` accesses `forwarder.NextHop.send`' "$folder/output"
+
+# The port says which argument it dials, so an importer can see which hosts the package may reach.
+example program > src/main.stet
+stet needs -v > "$folder/output"
+grep -F 'code to lab/forwarder: connect core.lab' "$folder/output"

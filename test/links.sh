@@ -1,20 +1,12 @@
 #!/bin/sh
 # Importers copy README.md's test of each link, so it has to fail any table that has a bad one.
-set -e
+. test/common.sh
 
-package=$PWD
-folder=$(mktemp -d)
-trap 'rm -r "$folder"' EXIT
-
-stet new "$folder/app" tool empty
-cd "$folder/app"
-stet add "$package" lab/forwarder
+start_importer
 
 # In its lab, host 2 is at two.lab:7000, host 3 at three.lab:7000 and three-b.lab:7001, and host 4
 # at four.lab:7000.
-awk '/^```/ { inside = /^```stet/ && ++seen == 7; next } inside' "$package/README.md" \
-  > src/main.tests
-grep -q '^test ' src/main.tests
+example links > src/main.tests
 
 # Prints the entry for "first" or "first,standby", where each is "host:port".
 entry() {
@@ -36,11 +28,7 @@ fn site_hosts() -> HostTable {
 
 fn main() {}
 END
-  if stet test > "$folder/output" 2>&1; then
-    echo "$@"
-  else
-    grep -q '^src/main.tests:[0-9]*: failed' "$folder/output"
-  fi
+  print_if_tests_pass "$@"
 }
 
 # Each link of each host in turn points at its own host, at another, or where nothing listens.
