@@ -18,7 +18,6 @@
 At one relay:
 - If a header is malformed in several ways, the reason is the first of these: an unknown version, fewer than 5 bytes, unknown flags, a segment list that's cut short, the earliest segment with an unknown rule bit. That segment needn't be the current one.
 - A message that arrives with a budget of 1 before its last segment is sent on with 0, and the next relay drops it.
-- A strip keeps the next segment, which becomes the destination. On the route A, B, C, a strip at A has the message delivered at B, and C never gets it.
 - A segment keeps its rule bits after they've been applied, and nothing clears a mark.
 - If the next host of a message or a notice is the relay itself, that's an ordinary hop, through the table.
 - A standby that's the same as the first endpoint, or as another host's, is dialed like any other.

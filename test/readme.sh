@@ -1,14 +1,16 @@
 #!/bin/sh
-# Runs every example in README.md, in a new program that has added the package.
+# Runs every example in README.md, as a newcomer would.
 . test/common.sh
 
-start_importer
+# These are the commands that it says to type, and then what it says that they print.
+ln -s "$package" "$folder/forwarder"
+cd "$folder"
+example setup > "$folder/setup"
+. "$folder/setup"
 example program > src/main.stet
-stet run > "$folder/output"
-diff - "$folder/output" <<'END'
-25 bytes for core.lab
-forwarded to host 2
-END
+example run > "$folder/run"
+sh -e "$folder/run" > "$folder/output"
+example output | diff - "$folder/output"
 
 # Every other block of Stet goes in that program's tests, whether or not it has a name.
 awk '/^```/ { inside = $1 == "```stet" && $NF != "name=program"; print ""; next } inside' \
