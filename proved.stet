@@ -5,7 +5,7 @@ import tasks
 import ./forwarder { HostId, HostTable, NextHop, Outcome }
 import ./header {
   Header, asks_for_notice, budget_of, count_of, is_encoding, is_first_problem, is_notice,
-  is_well_formed, payload_of, pointer_of,
+  is_well_formed, pointer_of,
 }
 import ./hop {
   Hop, can_advance, can_deliver, can_end, is_delivery, is_for, is_rewrite, next_host_id,
